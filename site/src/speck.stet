@@ -9,8 +9,8 @@ const tick_seconds = 1.0 / F64(ticks_per_second)
 // Distances are in the scene's units, and times are in seconds.
 const gravity = 1100.0
 const leap_speed = 620.0
-const leap_agility = 14.0
-const touching_distance = 7.0
+const leap_agility = 32.0
+const touching_distance = 12.0
 const sliding_speed = 110.0
 const settling_rate = 6.0
 

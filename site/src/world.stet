@@ -1,0 +1,93 @@
+// The whole toy: a crystal on its arm, the dishes, and every speck.
+import math { tau }
+import random
+import ./arm { Arm }
+import ./crystal { Crystal, follows_temperature }
+import ./hearth { Dish, Kind }
+import ./speck { Forces, Speck, is_lawful_move }
+import ./vector { Vector }
+
+// Each clinging speck shields the hearth a little, so one pass can't lift a whole heap.
+const bare_reach = 84.0
+const shielding = 0.05
+
+pub data Heap { kind: Kind, count: Int, x: F64 = 0.0, radius: F64 }
+
+pub data Setup {
+  heaps: List<Heap>,
+  dishes: List<Dish>,
+  swing_ticks: Int = 840,
+  // The speed of the air, which is positive to the right.
+  draft: F64 = 0.0,
+} where swing_ticks > 0
+
+pub type World {
+  pub readonly setup: Setup,
+  pub readonly arm: Arm,
+  pub readonly crystal: Crystal,
+  pub readonly specks: List<Speck>,
+}
+  // A speck clings only while the pull exceeds its weight.
+  claim every speck in @specks {
+    speck.place is not :crystal or @crystal.pull() > speck.weight
+  }
+
+// The same setup always gives the same heaps, so one try can be compared with another.
+pub fn World.new(setup: Setup) -> World {
+  claim every speck in result.specks { speck.place is :hearth }
+  claim result.crystal.charge == 0
+
+  var rng = random.new(1707), specks = List<Speck>()
+  for heap in setup.heaps {
+    for _ in 0..heap.count { specks.push(scatter(heap, edit rng)) }
+  }
+
+  World { setup, arm: Arm { swing_ticks: setup.swing_ticks }, crystal: Crystal(), specks }
+}
+
+fn scatter(heap: Heap, edit rng: random.Rng) -> Speck {
+  angle = tau * rng.float()
+  spot = Vector { x: angle.cos(), y: angle.sin() } * rng.float().sqrt()
+  weight = rng.between(heap.kind.lightest, heap.kind.heaviest)
+  Speck(heap.kind, weight, heap.x + heap.radius * spot.x, spot)
+}
+
+pub fn World.tick(edit self, is_heating: Bool) {
+  claim follows_temperature(old @crystal, @crystal)
+
+  // No speck is made or lost, and each makes only a move that the pull allows.
+  claim @specks.size == old @specks.size
+  claim every i in 0..@specks.size { is_lawful_move(old @specks[i], @specks[i], @crystal.pull()) }
+
+  reach = @reach()
+  @crystal.tick(is_heating)
+  @arm.ticks += 1
+  forces = Forces { tip: @arm.tip(), pull: @crystal.pull(), reach, draft: @setup.draft }
+  for edit speck in @specks { speck.tick(forces, @setup.dishes) }
+}
+
+fn World.reach(self) -> F64 {
+  bare_reach / (1.0 + shielding * F64(@specks.count(speck => speck.place is :crystal)))
+}
+
+// How many specks are in each place.
+pub data Tally { hearth: Int = 0, air: Int = 0, crystal: Int = 0, dishes: Int = 0 }
+
+pub fn World.tally(self) -> Tally {
+  claim result.hearth + result.air + result.crystal + result.dishes == @specks.size
+  claim result.hearth == @specks.count(speck => speck.place is :hearth)
+  claim result.air == @specks.count(speck => speck.place is :air)
+  claim result.crystal == @specks.count(speck => speck.place is :crystal)
+
+  var tally = Tally {}
+  for speck in @specks {
+    match speck.place {
+      :hearth => tally.hearth += 1
+      :air => tally.air += 1
+      :crystal => tally.crystal += 1
+      :dish(_) => tally.dishes += 1
+    }
+  }
+
+  tally
+}
