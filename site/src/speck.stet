@@ -14,6 +14,10 @@ const touching_distance = 12.0
 const sliding_speed = 110.0
 const settling_rate = 6.0
 
+// A quick press can catch a speck that has just slipped. After this long, it's falling too fast.
+// Without the limit, the reversed charge would snatch each load back out of the dish's mouth.
+const catching_ticks = 44
+
 // A speck has one Place, so it can't be in two or in none.
 pub type Place = hearth | air | crystal | dish(Dish)
 
@@ -31,6 +35,7 @@ pub type Speck {
   pub readonly was_dropped: Bool = false,
   velocity: Vector = Vector {},
   has_clung: Bool = false,
+  falling_ticks: Int = 0,
   // On the hearth, it slides downhill until it's this near to the middle.
   resting_distance: F64,
 }
@@ -70,7 +75,7 @@ pub fn Speck.tick(edit self, forces: Forces, dishes: [Dish]) {
 }
 
 fn Speck.is_lifted_by(self, forces: Forces) -> Bool {
-  if forces.pull <= @weight { return false }
+  if forces.pull <= @weight or @falling_ticks > catching_ticks { return false }
   distance = (forces.tip - @position).length()
   distance <= forces.reach or F64(forces.pull) * (forces.reach / distance).powi(4) > F64(@weight)
 }
@@ -86,6 +91,7 @@ fn Speck.slide(edit self) {
 }
 
 fn Speck.leap(edit self, forces: Forces) {
+  @falling_ticks = 0
   seat = @seat(forces.tip)
   distance = (seat - @position).length()
   if distance < touching_distance {
@@ -109,6 +115,7 @@ fn Speck.ride(edit self, tip: Vector) {
 }
 
 fn Speck.fall(edit self, draft: F64, dishes: [Dish]) {
+  @falling_ticks += 1
   from = @position
   air_push = (Vector { x: draft } - @velocity) * @kind.drag
   @velocity += (air_push + Vector { y: gravity }) * tick_seconds
@@ -121,6 +128,7 @@ fn Speck.fall(edit self, draft: F64, dishes: [Dish]) {
     @place = :hearth
     @position.y = lying_y(@position.x, @spot)
     @velocity = Vector {}
+    @falling_ticks = 0
     @was_dropped = @has_clung
   }
 }

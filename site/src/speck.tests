@@ -69,3 +69,13 @@ test "a draft carries ash more than twice as far as glitter" {
   while glitter.place is not :hearth { run(edit glitter, 0, draft: -100.0, ticks: 1) }
   expect ash.position.x < 2.0 * glitter.position.x < 0.0
 }
+
+test "a speck can be caught just after it slips, but not once it's well on its way" {
+  var caught = held_at(overhead), missed = held_at(overhead)
+  run(edit caught, 0, ticks: 40)
+  run(edit missed, 0, ticks: 50)
+  run(edit caught, 2 * weight)
+  run(edit missed, 2 * weight)
+  expect caught.place is :crystal and not caught.was_dropped
+  expect missed.place is :crystal and missed.was_dropped
+}

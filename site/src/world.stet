@@ -9,7 +9,7 @@ import ./vector { Vector }
 
 // Each clinging speck shields the hearth a little, so one pass can't lift a whole heap.
 const bare_reach = 84.0
-const shielding = 0.05
+const shielding = 0.028
 
 pub data Heap { kind: Kind, count: Int, x: F64 = 0.0, radius: F64 }
 

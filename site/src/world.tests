@@ -50,10 +50,10 @@ test "a crystal that's hot and steady lifts nothing, and lifts again as it cools
 }
 
 test "one pass lifts only part of a large heap" {
-  var world = World(Setup { ..mixed, heaps: [Heap { kind: :ash, count: 80, radius: 90.0 }] })
+  var world = World(Setup { ..mixed, heaps: [Heap { kind: :ash, count: 120, radius: 90.0 }] })
   run(edit world, false, 250)
   run(edit world, true, 450)
-  expect 15 < world.tally().crystal < 45
+  expect 23 < world.tally().crystal < 67
 }
 
 test "after any presses, each speck comes to rest in a dish or within reach" (presses: [u8; 8]) {

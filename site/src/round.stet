@@ -1,0 +1,27 @@
+// One try at clearing a hearth.
+import ./score { Score }
+import ./world { Setup, World }
+
+pub type Round { pub readonly world: World, pub readonly swings: Int = 0 }
+
+pub fn Round.new(setup: Setup) -> Round { Round { world: World(setup) } }
+
+pub fn Round.is_finished(self) -> Bool { @world.specks.all(speck => speck.place is :dish(_)) }
+
+// Swings are counted from the first press until the last speck lands, so watching first is free.
+pub fn Round.tick(edit self, is_heating: Bool) {
+  if @swings == 0 and is_heating { @swings = 1 }
+  @world.tick(is_heating)
+  if @swings > 0 and @world.arm.is_turning() and not @is_finished() { @swings += 1 }
+}
+
+pub fn Round.score(self) -> Score {
+  specks = @world.specks
+  Score {
+    total: specks.size,
+    sorted: specks.count(speck => speck.is_sorted()),
+    strays: specks.count(speck => speck.is_stray()),
+    dropped: specks.count(speck => speck.was_dropped),
+    swings: @swings,
+  }
+}
