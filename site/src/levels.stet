@@ -1,0 +1,160 @@
+// The hearths, in the order that teaches the crystal's habits.
+import ./hearth { Dish }
+import ./routine { Press, Routine }
+import ./world { Heap, Setup }
+
+// Par is the most swings that count as swift. The routine is one way to earn every star.
+pub data Design { title: Text, hint: Text, setup: Setup, par: Int, routine: Routine }
+
+pub type Level =
+  | first_ash
+  | heavy_gold
+  | two_heaps
+  | light_touch
+  | winnowing
+  | two_stops
+  | quick_arm
+
+pub fn Level.number(self) -> Int { Int(self) + 1 }
+pub fn Level.next(self) -> Level? { Level.all.get(Int(self) + 1) }
+
+pub fn Level.design(self) -> Design {
+  match self {
+    :first_ash => first_ash
+    :heavy_gold => heavy_gold
+    :two_heaps => two_heaps
+    :light_touch => light_touch
+    :winnowing => winnowing
+    :two_stops => two_stops
+    :quick_arm => quick_arm
+  }
+}
+
+const left_ash_dish = Dish { kind: :ash, x: -300.0, radius: 84.0 }
+const right_ash_dish = Dish { kind: :ash, x: 300.0, radius: 84.0 }
+const right_glitter_dish = Dish { kind: :glitter, x: 305.0, radius: 80.0 }
+
+const first_ash = Design {
+  title: "First ash",
+  hint: "Start heating as the crystal swoops toward the ash, and let go over a dish. Then watch: it charges again as it cools.",
+  setup: Setup {
+    heaps: [Heap { kind: :ash, count: 120, radius: 95.0 }],
+    dishes: [left_ash_dish, right_ash_dish],
+  },
+  par: 6,
+  routine: Routine { presses: [Press { from: 0.3, to: 0.7 }, Press { from: 1.8, to: 1.83 }] },
+}
+
+const heavy_gold = Design {
+  title: "Heavy gold",
+  hint: "Glitter needs three times the pull, so start heating early. Let the crystal cool on the way back, or it will have no warming left to do.",
+  setup: Setup {
+    heaps: [Heap { kind: :glitter, count: 80, radius: 90.0 }],
+    dishes: [right_glitter_dish],
+  },
+  par: 7,
+  routine: Routine { presses: [Press { from: 0.3, to: 0.8 }] },
+}
+
+const two_heaps = Design {
+  title: "Two heaps",
+  hint: "Any pull that lifts glitter lifts ash too. So take the ash first: going left, wait until you're past the glitter before you heat.",
+  setup: Setup {
+    heaps: [
+      Heap { kind: :ash, count: 50, x: -72.0, radius: 33.0 },
+      Heap { kind: :glitter, count: 50, x: 72.0, radius: 33.0 },
+    ],
+    dishes: [left_ash_dish, right_glitter_dish],
+  },
+  par: 8,
+  routine: Routine {
+    for_ash: [Press { from: 1.5, to: 1.7 }],
+    presses: [Press { from: 0.35, to: 0.8 }],
+  },
+}
+
+const light_touch = Design {
+  title: "Light touch",
+  hint: "Now they're mixed. Use short pulses to keep the charge in the gray band, where only ash rises. Then come back for the glitter.",
+  setup: Setup {
+    heaps: [
+      Heap { kind: :ash, count: 70, radius: 95.0 },
+      Heap { kind: :glitter, count: 50, radius: 95.0 },
+    ],
+    dishes: [left_ash_dish, right_glitter_dish],
+  },
+  par: 10,
+  routine: Routine {
+    for_ash: [
+      Press { from: 1.38, to: 1.44 },
+      Press { from: 1.52, to: 1.55 },
+      Press { from: 1.63, to: 1.67 },
+    ],
+    presses: [Press { from: 0.32, to: 0.75 }],
+  },
+}
+
+const winnowing = Design {
+  title: "Winnowing",
+  hint: "Someone has left the door open. Carry everything to the far left and let go: glitter drops, and the draft blows the ash one dish along.",
+  setup: Setup {
+    heaps: [
+      Heap { kind: :ash, count: 70, radius: 85.0 },
+      Heap { kind: :glitter, count: 50, radius: 85.0 },
+    ],
+    dishes: [
+      Dish { kind: :glitter, x: -318.0, radius: 66.0 },
+      Dish { kind: :ash, x: -184.0, radius: 68.0 },
+      Dish { kind: :ash, x: 312.0, radius: 80.0 },
+    ],
+    draft: 300.0,
+  },
+  par: 9,
+  routine: Routine { presses: [Press { from: 1.14, to: 1.79 }] },
+}
+
+const two_stops = Design {
+  title: "Two stops",
+  hint: "As the charge fades, glitter falls first. Ease off just before its dish, then pulse again to carry the ash on to the next.",
+  setup: Setup {
+    heaps: [
+      Heap { kind: :ash, count: 50, radius: 85.0 },
+      Heap { kind: :glitter, count: 50, radius: 85.0 },
+    ],
+    dishes: [
+      left_ash_dish,
+      Dish { kind: :glitter, x: 200.0, radius: 72.0 },
+      Dish { kind: :ash, x: 328.0, radius: 56.0 },
+    ],
+    swing_ticks: 960,
+  },
+  par: 9,
+  routine: Routine {
+    presses: [
+      Press { from: 0.35, to: 0.6 },
+      Press { from: 0.72, to: 0.8 },
+      Press { from: 1.83, to: 1.89 },
+    ],
+  },
+}
+
+const quick_arm = Design {
+  title: "Quick arm",
+  hint: "A faster swing, smaller dishes and the largest heap yet. You know all that you need to.",
+  setup: Setup {
+    heaps: [
+      Heap { kind: :ash, count: 70, radius: 100.0 },
+      Heap { kind: :glitter, count: 70, radius: 100.0 },
+    ],
+    dishes: [
+      Dish { kind: :glitter, x: -318.0, radius: 50.0 },
+      Dish { kind: :ash, x: 312.0, radius: 50.0 },
+    ],
+    swing_ticks: 600,
+  },
+  par: 9,
+  routine: Routine {
+    for_ash: [Press { from: 0.41, to: 0.57 }],
+    presses: [Press { from: 1.24, to: 1.69 }],
+  },
+}
