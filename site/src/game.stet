@@ -1,0 +1,49 @@
+// The round that's being played, and the clock that drives it.
+import ./crystal { ticks_per_second }
+import ./heater { Heater, Holder }
+import ./levels { Level }
+import ./round { Round }
+
+const tick_ms = 1000.0 / F64(ticks_per_second)
+
+// A hidden tab gets no frames, so a long gap counts as a short one.
+const longest_frame_ms = 125.0
+
+pub var level = Level.first_ash
+pub var round = Round(Level.first_ash.design().setup)
+var button = Heater()
+
+pub live is_heating = @button.is_on()
+
+pub fn press(holder: Holder) { @button.press(holder) }
+pub fn release(holder: Holder) { @button.release(holder) }
+
+// A key that's let go in another window is never reported.
+task release_on_blur {
+  loop {
+    await Window.wait_for(["blur"])
+    @button = Heater()
+  }
+}
+
+task run_clock {
+  var last_frame = await Window.next_frame()
+
+  // Starting halfway through a tick keeps jitter in the frame times from moving ticks between
+  // frames.
+  var unspent_ms = tick_ms / 2.0
+  loop {
+    now = await Window.next_frame()
+    unspent_ms += min(now - last_frame, longest_frame_ms)
+    last_frame = now
+    while unspent_ms >= tick_ms {
+      unspent_ms -= tick_ms
+      tick()
+    }
+  }
+}
+
+fn tick() {
+  @round.tick(@is_heating)
+  @button.tick()
+}

@@ -1,0 +1,20 @@
+import test_tabs { BrowserTab, TestColor, css, open_tab, wait }
+
+// Ten frames a second keeps the tests quick, and the toy runs at the same speed.
+pub fn open_game() -> BrowserTab {
+  tab = open_tab("/")
+  tab.set_frame_rate(10)
+  tab
+}
+
+pub fn hold_space(tab: BrowserTab, time: Duration) {
+  tab.key_down("space")
+  wait(time)
+  tab.key_up("space")
+}
+
+// The color at a point that's given in the scene's own units.
+pub fn scene_color(tab: BrowserTab, x: F64, y: F64) -> TestColor {
+  scale = tab.bounding_box(css("#scene")).width / 900.0
+  tab.color_at(css("#scene"), (x + 450.0) * scale, y * scale)
+}

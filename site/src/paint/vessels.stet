@@ -1,0 +1,76 @@
+// Paints the iron basin and the dishes.
+import browser
+import ../hearth { Dish, floor_y, wall_distance }
+import ./pen { Pen, blend, oval }
+
+pub fn paint_basin(pen: Pen) {
+  pen.fill_style = blend(pen, (0.0, 545.0), (0.0, 640.0), ["#1b1413", "#150f0e", "#2a130b"])
+  basin_band(pen, 16.0, 38.0)
+  pen.fill_style = across_basin(pen, "#1d1817", "#3a302d")
+  basin_band(pen, -17.0, 17.0)
+  pen.fill_style = across_basin(pen, "#33271f", "#7c6352")
+  basin_band(pen, -19.0, -17.0)
+  basin_band(pen, 16.0, 19.5)
+  pen.fill_style = across_basin(pen, "#6e2a0e", "#e8702a")
+  basin_band(pen, 37.0, 39.0)
+
+  pen.fill_style = "#54423a"
+  for i in -7..=7 {
+    x = 52.0 * F64(i)
+    oval(pen, x, floor_y(x) + 28.0, 2.5, 2.5)
+    pen.fill()
+  }
+}
+
+fn across_basin(pen: Pen, edge: Str, middle: Str) -> CanvasGradient {
+  blend(pen, (-wall_distance, 0.0), (wall_distance, 0.0), [edge, middle, edge])
+}
+
+// Fills the strip that lies between these two distances below the hearth's floor.
+fn basin_band(pen: Pen, top: F64, bottom: F64) {
+  edge_y = floor_y(wall_distance)
+  control_y = 2.0 * floor_y(0.0) - edge_y
+  pen.begin_path()
+  pen.move_to(-wall_distance, edge_y + top)
+  pen.quadratic_curve_to(0, control_y + top, wall_distance, edge_y + top)
+  pen.line_to(wall_distance, edge_y + bottom)
+  pen.quadratic_curve_to(0, control_y + bottom, -wall_distance, edge_y + bottom)
+  pen.fill()
+}
+
+// Ash goes in pewter, and glitter in brass.
+pub fn paint_dish(pen: Pen, dish: Dish) {
+  (shade, shine, inside) = match dish.kind {
+    :ash => ("#5d6470", "#e3e8ee", "#171c2a")
+    :glitter => ("#8a5a14", "#ffdf86", "#2e0d12")
+  }
+
+  radius = dish.radius
+  metal = blend(pen, (-radius, 0.0), (radius, 0.0), [shade, shine, shine, shade])
+  foot_y = max(floor_y(dish.x) - dish.rim_y() + 4.0, 38.0)
+  pen.save()
+  pen.translate(dish.x, dish.rim_y())
+
+  pen.fill_style = shade
+  pen.fill_rect(-7, 20, 14, foot_y - 20.0)
+  oval(pen, 0.0, foot_y, 0.4 * radius, 5.0)
+  pen.fill()
+
+  pen.fill_style = metal
+  pen.begin_path()
+  pen.move_to(-radius, 0)
+  pen.bezier_curve_to(-0.95 * radius, 48, 0.95 * radius, 48, radius, 0)
+  pen.fill()
+
+  pen.fill_style = inside
+  pen.stroke_style = shine
+  pen.line_width = 2.5
+  oval(pen, 0.0, 0.0, radius, 11.0)
+  pen.fill()
+  pen.stroke()
+
+  pen.font = "bold 16px Georgia, serif"
+  pen.text_align = :center
+  pen.fill_text(dish.kind.label, 0, 28)
+  pen.restore()
+}

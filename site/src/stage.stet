@@ -1,0 +1,39 @@
+// The picture of the hearth, which is also one big button.
+import browser
+import ./game
+import ./paint/scene { paint_scene }
+
+fn animate(canvas: HTMLCanvasElement) {
+  pen = canvas.get_context("2d") else return
+  loop {
+    now = await Window.next_frame()
+    is_calm = Window.matches_media("(prefers-reduced-motion: reduce)")
+    paint_scene(pen, game.round.world, game.is_heating, if is_calm { 0.0 } else { now / 1000.0 })
+  }
+}
+
+// Heats the crystal for as long as a pointer is held down on its children.
+pub view HeatZone(children: view(), ...div) {
+  <div
+    ...
+    on.pointerdown={if event.button == 0 { game.press(:pointer(event.id)) }}
+    // Listening for moves keeps hold of a pointer that slides off before it's let go.
+    on.pointermove={}
+    on.pointerup={game.release(:pointer(event.id))}
+    on.pointercancel={game.release(:pointer(event.id))}
+    on.contextmenu.prevent={}
+  >
+    children()
+  </div>
+}
+
+pub view Stage() {
+  <HeatZone class="stage">
+    <canvas
+      id="scene"
+      role="img"
+      aria-label="A crystal swings on an arm, over a hearth and its dishes"
+      on.mount={await animate(element)}
+    ></canvas>
+  </HeatZone>
+}
