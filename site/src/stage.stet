@@ -1,7 +1,17 @@
 // The picture of the hearth, which is also one big button.
 import browser
 import ./game
-import ./paint/scene { paint_scene }
+import ./paint/fireplace { paint_fireplace }
+import ./paint/pen { fit_to_screen }
+import ./paint/scene { paint_scene, scene_height, scene_width }
+
+fn keep_backdrop_sharp(canvas: HTMLCanvasElement) {
+  pen = canvas.get_context("2d") else return
+  loop {
+    if fit_to_screen(pen, scene_width, scene_height) { paint_fireplace(pen) }
+    _ = await Window.next_frame()
+  }
+}
 
 fn animate(canvas: HTMLCanvasElement) {
   pen = canvas.get_context("2d") else return
@@ -29,6 +39,7 @@ pub view HeatZone(children: view(), ...div) {
 
 pub view Stage() {
   <HeatZone class="stage">
+    <canvas aria-hidden="true" on.mount={await keep_backdrop_sharp(element)}></canvas>
     <canvas
       id="scene"
       role="img"
