@@ -1,4 +1,5 @@
 import ./game
+import ./instruments { Instruments }
 import ./stage { Stage }
 
 fn key_down(event: KeyEvent) {
@@ -10,6 +11,9 @@ fn key_down(event: KeyEvent) {
 view Page() {
   <main class="dark" on.keydown={key_down(event)} on.keyup={game.release(:key(event.key))}>
     <header><h1>"The Ash Puller"</h1></header>
-    <Stage/>
+    <div class="play">
+      <Stage/>
+      <Instruments/>
+    </div>
   </main>
 }

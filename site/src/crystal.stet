@@ -38,6 +38,11 @@ pub fn Crystal.pull(self) -> Int {
   @charge.abs()
 }
 
+// How far the crystal is from the room's temperature to the coil's, from 0 to 1.
+pub fn Crystal.warmth(self) -> F64 {
+  F64(@temperature - room_temperature) / F64(coil_temperature - room_temperature)
+}
+
 // Once the change in temperature is accounted for, what's left is a part of the old charge: it has
 // no new sign, and it's smaller unless there was none.
 pub spec fn follows_temperature(before: Crystal, after: Crystal) -> Bool {

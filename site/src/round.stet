@@ -1,8 +1,17 @@
 // One try at clearing a hearth.
+import ./crystal { Crystal }
 import ./score { Score }
 import ./world { Setup, World }
 
-pub type Round { pub readonly world: World, pub readonly swings: Int = 0 }
+// The history has the crystal's last six seconds, oldest first.
+pub const history_size = 360
+const ticks_per_sample = 4
+
+pub type Round {
+  pub readonly world: World,
+  pub readonly swings: Int = 0,
+  pub readonly history: List<Crystal> = List.filled(history_size, Crystal()),
+}
 
 pub fn Round.new(setup: Setup) -> Round { Round { world: World(setup) } }
 
@@ -13,6 +22,10 @@ pub fn Round.tick(edit self, is_heating: Bool) {
   if @swings == 0 and is_heating { @swings = 1 }
   @world.tick(is_heating)
   if @swings > 0 and @world.arm.is_turning() and not @is_finished() { @swings += 1 }
+  if @world.arm.ticks % ticks_per_sample == 0 {
+    _ = @history.remove(0)
+    @history.push(@world.crystal)
+  }
 }
 
 pub fn Round.score(self) -> Score {

@@ -1,6 +1,7 @@
 // Shapes and colors that all the pictures share.
 import browser
 import math { tau }
+import ../hearth { Kind }
 import ../vector { Vector }
 
 pub type Pen = CanvasRenderingContext2D
@@ -10,8 +11,11 @@ pub data Color { red: Int, green: Int, blue: Int }
 pub const positive_color = Color { red: 255, green: 122, blue: 150 }
 pub const negative_color = Color { red: 104, green: 200, blue: 255 }
 pub const ember_color = Color { red: 255, green: 120, blue: 36 }
-pub const ash_color = Color { red: 208, green: 205, blue: 200 }
-pub const glitter_color = Color { red: 255, green: 204, blue: 64 }
+
+pub table kind_color(kind: Kind) -> Color {
+  :ash     => Color { red: 208, green: 205, blue: 200 }
+  :glitter => Color { red: 255, green: 204, blue: 64 }
+}
 
 pub fn Color.css(self, opacity: F64 = 1.0) -> Text {
   "rgb({@red} {@green} {@blue} / {opacity.to_fixed(3)})"

@@ -1,19 +1,23 @@
 // Paints the arm and all that it carries. Here the origin is the tip, and the pivot is straight up.
 import browser
 import ../arm { arm_length, pivot }
-import ../crystal { Crystal, coil_temperature, room_temperature }
+import ../crystal { Crystal }
 import ../vector { Vector }
 import ../world { World }
+import ./charge { paint_field, paint_gauge }
 import ./pen { Pen, blend, ember_color, fill_circle, fill_polygon, glow, lines }
 
 const brass: [Str] = ["#6b4718", "#f2d48a", "#b4842f", "#553710"]
 
-pub fn paint_pendulum(pen: Pen, world: World, is_heating: Bool) {
+pub fn paint_pendulum(pen: Pen, world: World, is_heating: Bool, seconds: F64) {
   pen.save()
   pen.translate(pivot.x, pivot.y)
   pen.rotate(-world.arm.angle())
   pen.translate(0, arm_length)
+  paint_field(pen, world.crystal, seconds)
+  if is_heating { glow(pen, Vector { y: -56.0 }, 90.0, ember_color, 0.75) }
   paint_rod(pen)
+  paint_gauge(pen, world.crystal)
   paint_tourmaline(pen, world.crystal)
   paint_coil(pen, is_heating)
   pen.restore()
@@ -33,12 +37,11 @@ fn paint_rod(pen: Pen) {
 
 // It's a watermelon tourmaline, which runs from green to pink along its length.
 fn paint_tourmaline(pen: Pen, crystal: Crystal) {
-  warmth = F64(crystal.temperature - room_temperature) / F64(coil_temperature - room_temperature)
   lines(pen, [(-20.0, -72.0), (20.0, -72.0), (20.0, 12.0), (3.0, 27.0), (-20.0, 15.0)])
   pen.fill_style =
     blend(pen, (0.0, -72.0), (0.0, 27.0), ["#0a4f38", "#1f9c6b", "#9fdcae", "#f0709a", "#c21a5c"])
   pen.fill()
-  pen.fill_style = ember_color.css(opacity: 0.5 * warmth)
+  pen.fill_style = ember_color.css(opacity: 0.5 * crystal.warmth())
   pen.fill()
 
   pen.fill_style = "rgb(255 255 255 / 0.22)"
@@ -53,7 +56,6 @@ fn paint_tourmaline(pen: Pen, crystal: Crystal) {
 }
 
 fn paint_coil(pen: Pen, is_heating: Bool) {
-  if is_heating { glow(pen, Vector { y: -56.0 }, 90.0, ember_color, 0.75) }
   pen.stroke_style = if is_heating { "#ffe9a8" } else { "#a35a32" }
   pen.line_width = 3.5
   pen.line_cap = :round

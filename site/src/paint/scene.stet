@@ -21,7 +21,7 @@ pub fn paint_scene(pen: Pen, world: World, is_heating: Bool, seconds: F64) {
   }
 
   for dish in world.setup.dishes { paint_dish(pen, dish) }
-  paint_pendulum(pen, world, is_heating)
+  paint_pendulum(pen, world, is_heating, seconds)
   for speck in world.specks {
     if speck.place is not :hearth { paint_speck(pen, speck, seconds) }
   }

@@ -1,0 +1,26 @@
+// The crystal's state, in the words and figures that the page shows.
+import ./crystal { Crystal, degree, point }
+import ./hearth { Kind }
+
+pub fn temperature_text(crystal: Crystal) -> Text {
+  "{(crystal.temperature + degree / 2) / degree} °C"
+}
+
+pub fn charge_text(charge: Int) -> Text {
+  points = (charge.abs() + point / 2) / point
+  if points == 0 { "0" } else if charge > 0 { "+{points}" } else { "−{points}" }
+}
+
+// The most that this pull can hold.
+pub fn grip_text(pull: Int) -> Str {
+  if pull > Kind.glitter.heaviest { return "Both" }
+  if pull > Kind.glitter.lightest { return "Some glitter" }
+  if pull > Kind.ash.heaviest { return "Ash only" }
+  if pull > Kind.ash.lightest { return "Some ash" }
+  "Nothing"
+}
+
+expect charge_text(-4000) == "0" and charge_text(-5000) == "−1" and charge_text(996_000) == "+100"
+expect grip_text(14 * point) == "Nothing" and grip_text(20 * point) == "Some ash"
+expect grip_text(52 * point) == "Ash only" and grip_text(60 * point) == "Some glitter"
+expect grip_text(60 * point + 1) == "Both"
