@@ -22,15 +22,55 @@ main {
 .play {
   display: grid;
   grid-template-columns: minmax(0, 1fr) var(--side);
+  grid-template-rows: 1fr auto auto auto;
   gap: 0.9rem 1.5rem;
+  padding: 0;
 }
+
+main > header {
+  display: flex;
+  align-items: center;
+  gap: 0.5rem 1.5rem;
+  padding: 0.8rem 0;
+}
+
+hgroup { margin-inline-end: auto }
+h1, h2 { color: #f6e3c5; font-family: var(--font-heading) }
+h1 { font-size: 1.9rem; line-height: 1.1 }
+h2 { font-size: 1.4rem }
+hgroup p { margin: 0; font: italic 1rem var(--font-heading) }
+
+[role=tablist] { gap: 0.3rem; margin: 0; border: 0; box-shadow: none }
+
+[role=tab] {
+  flex-direction: column;
+  justify-content: center;
+  gap: 0.15rem;
+  width: 3rem;
+  height: 3rem;
+  margin: 0;
+  padding: 0;
+  border: 1px solid #3b2d26;
+  border-radius: 6px;
+  font: bold 1.15rem / 1 var(--font-heading);
+}
+
+[role=tab][aria-selected=true] { border-color: #f08a3c; background: #3a1f10; box-shadow: none }
+
+.brief p { margin: 0.3rem 0 0.7rem; color: #d5c7b8 }
 
 .stage {
   position: relative;
+  grid-row: span 4;
+  align-self: start;
   aspect-ratio: 900 / 680;
   overflow: hidden;
   border-radius: 10px;
+}
+
+.stage, .heat {
   cursor: pointer;
+  -webkit-tap-highlight-color: transparent;
   touch-action: none;
   user-select: none;
   -webkit-user-select: none;
@@ -64,3 +104,27 @@ main {
 .warm { color: #ff8b42 }
 .positive { color: #ff7a96 }
 .negative { color: #68c8ff }
+
+.scoreboard .figures { padding: 0.5rem 0; border-top: 1px solid #33271f }
+.figures small { color: var(--muted-foreground); font-size: 0.78rem; font-weight: normal }
+.over dd { color: #ff7566 }
+
+#heat {
+  width: 100%;
+  height: 4rem;
+  border: 0;
+  border-radius: 10px;
+  background: linear-gradient(#c9531a, #93300e);
+  box-shadow: 0 4px 0 #541a07, inset 0 1px 0 #f59a5a;
+  color: #fff4e2;
+  font: bold 1.35rem var(--font-heading);
+  touch-action: none;
+  transition: box-shadow 0.1s, translate 0.05s;
+}
+
+#heat.lit {
+  background: linear-gradient(#ffd978, #ff8a2a);
+  box-shadow: 0 1px 0 #541a07, 0 0 2.2rem #ff782499;
+  color: #3a1403;
+  translate: 0 3px;
+}

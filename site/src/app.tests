@@ -1,5 +1,5 @@
-import test_tabs { BrowserTab, wait }
-import ./helpers { hold_space, open_game, scene_color }
+import test_tabs { BrowserTab, css, wait }
+import ./helpers { hold_space, open_game, places, scene_color, stays_lit }
 
 with test_tabs
 
@@ -20,4 +20,52 @@ test "the picture shows ash going from the hearth to the dish that it was carrie
   hold_space(tab, 1700ms)
   wait(1600ms)
   expect shows_ash(tab, 300.0, 522.0) and not shows_ash(tab, -300.0, 522.0)
+}
+
+test "the heat stays on until the last of several holders lets go" {
+  tab = open_game()
+  tab.focus("Hold to heat")
+  tab.key_down("enter")
+  expect stays_lit(tab)
+  tab.finger_down(css("#scene"), 100.0, 100.0)
+  tab.key_up("enter")
+  expect stays_lit(tab)
+  tab.key_down("space")
+  tab.finger_up()
+  expect stays_lit(tab)
+  tab.key_up("space")
+  expect not stays_lit(tab)
+}
+
+test "a pointer that slides off the button still lets go" {
+  tab = open_game()
+  tab.hover("Hold to heat")
+  tab.pointer_down()
+  tab.point_at(css("h1"), 5.0, 5.0)
+  expect stays_lit(tab)
+  tab.pointer_up()
+  expect not stays_lit(tab)
+}
+
+test "an interrupted touch lets go" {
+  tab = open_game()
+  tab.finger_down("Hold to heat", 20.0, 20.0)
+  expect stays_lit(tab)
+  tab.cancel_touch()
+  expect not stays_lit(tab)
+}
+
+test "a click that's over before the next frame still gives a little heat" {
+  tab = open_game()
+  tab.click("Hold to heat")
+  expect not stays_lit(tab)
+  expect tab.texts(css(".warm")) == ["22 °C"]
+}
+
+test "Space heats without clicking the button that has the focus" {
+  tab = open_game()
+  tab.click("Start over")
+  wait(1s)
+  hold_space(tab, 1500ms)
+  expect places(tab)[2] > 40
 }

@@ -13,7 +13,15 @@ pub var level = Level.first_ash
 pub var round = Round(Level.first_ash.design().setup)
 var button = Heater()
 
+pub live design = @level.design()
+pub live score = @round.score()
 pub live is_heating = @button.is_on()
+
+pub fn start(chosen: Level) {
+  @level = chosen
+  @round = Round(chosen.design().setup)
+  @button = Heater()
+}
 
 pub fn press(holder: Holder) { @button.press(holder) }
 pub fn release(holder: Holder) { @button.release(holder) }

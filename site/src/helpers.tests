@@ -18,3 +18,21 @@ pub fn scene_color(tab: BrowserTab, x: F64, y: F64) -> TestColor {
   scale = tab.bounding_box(css("#scene")).width / 900.0
   tab.color_at(css("#scene"), (x + 450.0) * scale, y * scale)
 }
+
+pub fn choose_level(tab: BrowserTab, number: Int) {
+  tab.click(css("[role=tab]:nth-child({number})"))
+}
+
+// The specks on the hearth, in the air, on the crystal and in the dishes.
+pub fn places(tab: BrowserTab) -> List<Int> {
+  tab.texts(css(".places dd")).filter_map(text => text.to_int())
+}
+
+// The figures for sorted, wrong dish, dropped and swings.
+pub fn score_line(tab: BrowserTab) -> List<Text> { tab.texts(css(".score dd")) }
+
+// Whether the heat is on, once the shortest press has had time to end.
+pub fn stays_lit(tab: BrowserTab) -> Bool {
+  wait(300ms)
+  tab.count(css("#heat.lit")) == 1
+}

@@ -147,7 +147,7 @@ const quick_arm = Design {
       Heap { kind: :glitter, count: 70, radius: 100.0 },
     ],
     dishes: [
-      Dish { kind: :glitter, x: -318.0, radius: 50.0 },
+      Dish { kind: :glitter, x: -322.0, radius: 62.0 },
       Dish { kind: :ash, x: 312.0, radius: 50.0 },
     ],
     swing_ticks: 600,

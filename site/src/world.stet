@@ -49,7 +49,10 @@ fn scatter(heap: Heap, edit rng: random.Rng) -> Speck {
   angle = tau * rng.float()
   spot = Vector { x: angle.cos(), y: angle.sin() } * rng.float().sqrt()
   weight = rng.between(heap.kind.lightest, heap.kind.heaviest)
-  Speck(heap.kind, weight, heap.x + heap.radius * spot.x, spot)
+
+  // Half of them change sides, so that a load from one end of the heap covers the whole crystal.
+  side = if weight % 2 == 0 { 1.0 } else { -1.0 }
+  Speck(heap.kind, weight, heap.x + heap.radius * spot.x, Vector { x: side * spot.x, y: spot.y })
 }
 
 pub fn World.tick(edit self, is_heating: Bool) {

@@ -15,14 +15,15 @@ pub fn paint_scene(pen: Pen, world: World, is_heating: Bool, seconds: F64) {
   pen.clear_rect(0, 0, scene_width, scene_height)
   pen.translate(scene_width / 2.0, 0)
 
+  specks = world.specks.sorted_by(speck => speck.spot.y)
   paint_basin(pen)
-  for speck in world.specks {
+  for speck in specks {
     if speck.place is :hearth { paint_speck(pen, speck, seconds) }
   }
 
   for dish in world.setup.dishes { paint_dish(pen, dish) }
   paint_pendulum(pen, world, is_heating, seconds)
-  for speck in world.specks {
+  for speck in specks {
     if speck.place is not :hearth { paint_speck(pen, speck, seconds) }
   }
 }

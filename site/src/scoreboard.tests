@@ -1,0 +1,51 @@
+import test_tabs { BrowserTab, css, wait }
+import ./helpers { choose_level, hold_space, open_game, places, score_line }
+
+with test_tabs
+
+test "a load is counted on the crystal, and then in its dish" {
+  tab = open_game()
+  expect places(tab) == [120, 0, 0, 0]
+  expect score_line(tab) == ["0 / 120", "0", "0", "0 / par 6"]
+  wait(1s)
+  hold_space(tab, 1700ms)
+  load = places(tab)[2]
+  expect load > 40 and places(tab) == [120 - load, 0, load, 0]
+  wait(1600ms)
+  expect places(tab) == [120 - load, 0, 0, load]
+  expect score_line(tab) == ["{load} / 120", "0", "0", "2 / par 6"]
+}
+
+test "glitter that's let go too soon is counted in the air, and then as dropped" {
+  tab = open_game()
+  choose_level(tab, 2)
+  wait(800ms)
+  hold_space(tab, 1050ms)
+  wait(150ms)
+  load = places(tab)[2]
+  wait(250ms)
+  expect load > 20 and places(tab) == [80 - load, load, 0, 0]
+  wait(1s)
+  expect places(tab) == [80, 0, 0, 0]
+  expect score_line(tab) == ["0 / 80", "0", "{load}", "1 / par 7"]
+  expect tab.texts(css(".over dt")) == ["Dropped"]
+}
+
+test "ash that's carried to the glitter's dish is counted as wrong" {
+  tab = open_game()
+  choose_level(tab, 3)
+  wait(1400ms)
+  hold_space(tab, 1400ms)
+  wait(1500ms)
+  expect score_line(tab)[..3] == ["{places(tab)[3] - 50} / 100", "50", "0"]
+}
+
+test "starting over puts everything back, and choosing the same hearth again doesn't" {
+  tab = open_game()
+  wait(1s)
+  hold_space(tab, 1700ms)
+  choose_level(tab, 1)
+  expect places(tab)[2] > 40
+  tab.click("Start over")
+  expect places(tab) == [120, 0, 0, 0] and score_line(tab)[3] == "0 / par 6"
+}
