@@ -82,6 +82,24 @@ hgroup p { margin: 0; font: italic 1rem var(--font-heading) }
   height: 100%;
 }
 
+.caption {
+  position: absolute;
+  inset: 14% 8% auto;
+  width: fit-content;
+  margin: auto;
+  padding: 0.45em 1.1em;
+  border: 1px solid #6b4527;
+  border-radius: 1.3em;
+  background: #1a100ce6;
+  color: #f6e3c5;
+  font: clamp(0.9rem, 1.5vw, 1.25rem) / 1.25 var(--font-heading);
+  text-align: center;
+  text-wrap: balance;
+  pointer-events: none;
+}
+
+.caption:empty { opacity: 0 }
+
 #chart {
   display: block;
   width: 100%;

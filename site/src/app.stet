@@ -10,7 +10,7 @@ import ./stage { HeatZone, Stage }
 fn key_down(event: KeyEvent) {
   if event.key != " " { return }
   event.prevent_default()
-  game.press(:key(event.key))
+  if not event.repeat { game.press(:key(event.key)) }
 }
 
 fn key_up(event: KeyEvent) {
@@ -57,6 +57,7 @@ view Brief() {
       <button class="small" on.click={game.start(game.level)}>
         <Icon name={icons.rotate_ccw}/>"Start over"
       </button>
+      <button class="small" on.click={game.demonstrate()}><Icon name={icons.eye}/>"Show me"</button>
     </div>
   </section>
 }

@@ -11,19 +11,43 @@ const longest_frame_ms = 125.0
 
 pub var level = Level.first_ash
 pub var round = Round(Level.first_ash.design().setup)
+pub var is_demonstrating = false
 var button = Heater()
 
 pub live design = @level.design()
 pub live score = @round.score()
-pub live is_heating = @button.is_on()
+
+pub live is_heating = if @is_demonstrating {
+  @design.routine.is_pressing(@round.world)
+} else {
+  @button.is_on()
+}
 
 pub fn start(chosen: Level) {
   @level = chosen
   @round = Round(chosen.design().setup)
   @button = Heater()
+  @is_demonstrating = false
 }
 
-pub fn press(holder: Holder) { @button.press(holder) }
+pub fn demonstrate() {
+  start(@level)
+  @is_demonstrating = true
+}
+
+task end_demonstration {
+  run while @is_demonstrating and @score.is_finished()
+
+  await sleep(2s)
+  start(@level)
+}
+
+// A player who takes over starts afresh, and gets no credit for the demonstration's work.
+pub fn press(holder: Holder) {
+  if @is_demonstrating { start(@level) }
+  @button.press(holder)
+}
+
 pub fn release(holder: Holder) { @button.release(holder) }
 
 // A key that's let go in another window is never reported.

@@ -37,6 +37,15 @@ pub view HeatZone(children: view(), ...div) {
   </div>
 }
 
+fn caption() -> Str {
+  if game.is_demonstrating { return "Demonstration. Press to have a go yourself." }
+  if game.score.swings == 0 {
+    return "Hold Space, or press anywhere here, to heat the crystal."
+  }
+
+  ""
+}
+
 pub view Stage() {
   <HeatZone class="stage">
     <canvas aria-hidden="true" on.mount={await keep_backdrop_sharp(element)}></canvas>
@@ -46,5 +55,6 @@ pub view Stage() {
       aria-label="A crystal swings on an arm, over a hearth and its dishes"
       on.mount={await animate(element)}
     ></canvas>
+    <p class="caption" role="status">{caption()}</p>
   </HeatZone>
 }
