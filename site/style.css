@@ -146,3 +146,27 @@ hgroup p { margin: 0; font: italic 1rem var(--font-heading) }
   color: #3a1403;
   translate: 0 3px;
 }
+
+.stars { display: flex; gap: 1px }
+.stars svg { width: 0.65rem; height: 0.65rem }
+.stars svg, .results li svg { color: #47382f; fill: currentColor }
+.stars .earned, .results .earned svg { color: #ffcc40 }
+
+dialog { border: 1px solid #6b4527; background: #1d1410 }
+dialog h2 { outline: none; font-size: 1.7rem }
+
+.results { width: 27rem }
+.results ul { margin: 0; padding: 0 }
+.results p:empty { display: none }
+.results li { display: grid; grid-template-columns: auto 1fr; column-gap: 1rem; margin: 1rem 0 }
+.results li svg { grid-row: span 2; align-self: center; width: 2.3rem; height: 2.3rem }
+
+@media (prefers-reduced-motion: no-preference) {
+  .results .earned svg { animation: award 0.45s cubic-bezier(0.3, 1.7, 0.6, 1) backwards }
+  .results li:nth-child(2) svg { animation-delay: 0.18s }
+  .results li:nth-child(3) svg { animation-delay: 0.36s }
+}
+
+@keyframes award {
+  from { scale: 0; rotate: -90deg }
+}

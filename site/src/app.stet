@@ -3,6 +3,8 @@ import widgets/tabs
 import ./game
 import ./instruments { Instruments }
 import ./levels { Level }
+import ./results { Results }
+import ./saved
 import ./scoreboard { Scoreboard }
 import ./stage { HeatZone, Stage }
 
@@ -14,7 +16,7 @@ fn key_down(event: KeyEvent) {
 }
 
 fn key_up(event: KeyEvent) {
-  if event.key == " " { event.prevent_default() }
+  if event.key == " " and game.is_heating { event.prevent_default() }
   game.release(:key(event.key))
 }
 
@@ -34,6 +36,7 @@ view Page() {
       <Scoreboard/>
       <HeatButton/>
     </tabs.Panel>
+    if game.shows_results { <Results/> }
   </main>
 }
 
@@ -45,7 +48,13 @@ view LevelTabs() {
     selected={game.level}
     on.select={if value != game.level { game.start(value) }}
   >
-    view label(level) { "{level.number()}" }
+    view label(level) {
+      stars = saved.earned.stars(level)
+      "{level.number()}"
+      <span class="stars" role="img" aria-label="{level.design().title}, {stars} of 3 stars">
+        for star in 1..=3 { <Icon name={icons.star} class.earned={star <= stars}/> }
+      </span>
+    }
   </tabs.Tabs>
 }
 

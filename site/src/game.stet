@@ -3,19 +3,22 @@ import ./crystal { ticks_per_second }
 import ./heater { Heater, Holder }
 import ./levels { Level }
 import ./round { Round }
+import ./saved
 
 const tick_ms = 1000.0 / F64(ticks_per_second)
 
 // A hidden tab gets no frames, so a long gap counts as a short one.
 const longest_frame_ms = 125.0
 
-pub var level = Level.first_ash
-pub var round = Round(Level.first_ash.design().setup)
+pub var level = saved.earned.opening_level()
+pub var round = Round(@level.design().setup)
 pub var is_demonstrating = false
+pub var shows_results = false
 var button = Heater()
 
 pub live design = @level.design()
 pub live score = @round.score()
+pub live stars = @score.stars(@design.par)
 
 pub live is_heating = if @is_demonstrating {
   @design.routine.is_pressing(@round.world)
@@ -28,6 +31,7 @@ pub fn start(chosen: Level) {
   @round = Round(chosen.design().setup)
   @button = Heater()
   @is_demonstrating = false
+  @shows_results = false
 }
 
 pub fn demonstrate() {
@@ -41,6 +45,19 @@ task end_demonstration {
   await sleep(2s)
   start(@level)
 }
+
+task end_round {
+  run while not @is_demonstrating and @score.is_finished()
+
+  saved.record(@level, @stars)
+
+  // This gives the last specks time to settle before the card covers them.
+  await sleep(900ms)
+  @button = Heater()
+  @shows_results = true
+}
+
+pub fn close_results() { @shows_results = false }
 
 // A player who takes over starts afresh, and gets no credit for the demonstration's work.
 pub fn press(holder: Holder) {

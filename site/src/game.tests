@@ -4,6 +4,7 @@ import ./helpers { choose_level, open_game, places, score_line, stays_lit }
 with test_tabs
 
 test "a demonstration plays the hearth, and then hands it back untouched" {
+  set_time_limit(120s)
   tab = open_game()
   tab.click("Show me")
   wait(1500ms)

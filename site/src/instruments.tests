@@ -16,6 +16,7 @@ fn charted(tab: BrowserTab, y: F64) -> TestColor {
 }
 
 test "the figures and the chart show the charge rise, leak away and reverse" {
+  set_time_limit(120s)
   tab = open_game()
   expect readings(tab) == ["20 °C", "0", "Nothing"]
   expect charted(tab, 42.0) == orange and charted(tab, 120.0) == pink

@@ -39,6 +39,7 @@ pub view HeatZone(children: view(), ...div) {
 
 fn caption() -> Str {
   if game.is_demonstrating { return "Demonstration. Press to have a go yourself." }
+  if game.score.is_finished() { return "Every speck is in a dish." }
   if game.score.swings == 0 {
     return "Hold Space, or press anywhere here, to heat the crystal."
   }

@@ -1,0 +1,53 @@
+// The card that ends a round.
+import icons { Icon }
+import widgets/dialog
+import ./game
+import ./score { Score, Star, allowed_slips }
+
+table verdict(stars: Int) -> Str {
+  0    => "Too many in the wrong dish"
+  1    => "The hearth is swept"
+  2    => "Neatly done"
+  else => "A master ash puller"
+}
+
+fn explain(star: Star, outcome: Score, par: Int) -> Text {
+  match star {
+    :sorted => "{outcome.sorted} of {outcome.total} in the right dish. It takes {outcome.needed()} to earn any star."
+    :clean => "{outcome.dropped} dropped and {outcome.strays} in the wrong dish. Up to {allowed_slips} in all is clean."
+    :swift => "{outcome.swings.with_noun("swing", "swings")}. Par is {par}."
+  }
+}
+
+fn advice() -> Str {
+  if game.stars == 0 { return "Try “Show me” to see one way of doing it." }
+  if game.level.next() is none { return "That was the last hearth. Thank you for sweeping." }
+  ""
+}
+
+pub view Results() {
+  <dialog.AlertDialog class="results" aria-labelledby="verdict" on.close={game.close_results()}>
+    // The focus starts here, so that one pulse too many on Space doesn't press a button.
+    <h2 id="verdict" tabindex="-1" autofocus>{verdict(game.stars)}</h2>
+    <ul>
+      for star in Star.all {
+        is_earned = game.score.earns(star, game.design.par)
+        <li class.earned={is_earned}>
+          <Icon name={icons.star}/>
+          <strong>{star.label}</strong>
+          <span class="sr-only">
+            if is_earned { "Earned." } else { "Not earned." }
+          </span>
+          <small>{explain(star, game.score, game.design.par)}</small>
+        </li>
+      }
+    </ul>
+    <p>{advice()}</p>
+    <footer class="row">
+      <button on.click={game.start(game.level)}>"Try again"</button>
+      if game.stars > 0 and game.level.next() is some(next) {
+        <button class="primary" on.click={game.start(next)}>"Next hearth"</button>
+      }
+    </footer>
+  </dialog.AlertDialog>
+}

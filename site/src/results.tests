@@ -1,0 +1,82 @@
+import test_tabs { BrowserTab, css, wait }
+import ./helpers { choose_level, hold_space, open_game, places, score_line, stays_lit }
+
+with test_tabs
+
+// Carries a load to the right on each trip, which takes seven seconds.
+fn sweep(tab: BrowserTab, trips: Int) {
+  for _ in 0..trips {
+    wait(1s)
+    hold_space(tab, 1500ms)
+    wait(4500ms)
+  }
+}
+
+fn stars_on_tabs(tab: BrowserTab) -> List<Int> {
+  List.filled_by(7, i => tab.count(css("[role=tab]:nth-child({i + 1}) .earned")))
+}
+
+test "a swept hearth earns its stars, which outlast a reload" {
+  set_time_limit(120s)
+  tab = open_game()
+  sweep(tab, 3)
+  expect tab.texts(css(".results .earned strong")) == ["Sorted", "Clean", "Swift"]
+
+  // The cooling crystal lifts a few specks on the way back, and doesn't get them all to a dish.
+  dropped = score_line(tab)[2]
+  expect score_line(tab)[3] == "6 / par 6"
+  expect tab.texts(css(".results small")) == [
+    "120 of 120 in the right dish. It takes 96 to earn any star.",
+    "{dropped} dropped and 0 in the wrong dish. Up to 8 in all is clean.",
+    "6 swings. Par is 6.",
+  ]
+  tab.press_in("Next hearth", "space")
+  expect tab.is_visible("2. Heavy gold") and places(tab) == [80, 0, 0, 0]
+  tab.key_down("space")
+  expect stays_lit(tab)
+  tab.key_up("space")
+  tab.reload()
+  expect stars_on_tabs(tab) == [3, 0, 0, 0, 0, 0, 0] and tab.is_visible("2. Heavy gold")
+}
+
+test "a messy round earns less, and leaves a better one standing" {
+  set_time_limit(120s)
+  tab = open_game()
+  tab.store(:local, "progress", `{"best":{"first_ash":3}}`)
+  wait(1s)
+  hold_space(tab, 300ms)
+  wait(5700ms)
+  sweep(tab, 3)
+  expect tab.texts(css(".results .earned strong")) == ["Sorted"]
+  tab.press("escape")
+  wait(2s)
+  expect tab.count(css(".results")) == 0 and stars_on_tabs(tab)[0] == 3
+}
+
+test "everything in one dish is a fail, and a late pulse doesn't dismiss the card" {
+  set_time_limit(120s)
+  tab = open_game()
+  choose_level(tab, 3)
+  sweep(tab, 4)
+  tab.press("space")
+  expect tab.is_visible("Too many in the wrong dish")
+  expect tab.texts(css(".results button")) == ["Try again"]
+  tab.click("Try again")
+  expect places(tab) == [100, 0, 0, 0] and stars_on_tabs(tab).sum() == 0
+}
+
+test "a demonstration earns nothing" {
+  set_time_limit(120s)
+  tab = open_game()
+  tab.click("Show me")
+  wait(15s)
+  expect places(tab)[3] == 120 and tab.count(css(".results")) == 0
+  expect stars_on_tabs(tab).sum() == 0
+}
+
+test "the page opens at the first hearth if what was saved can't be read" {
+  tab = open_game()
+  tab.store(:local, "progress", "soot")
+  tab.reload()
+  expect tab.is_visible("1. First ash") and stars_on_tabs(tab).sum() == 0
+}
