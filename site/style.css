@@ -170,3 +170,10 @@ dialog h2 { outline: none; font-size: 1.7rem }
 @keyframes award {
   from { scale: 0; rotate: -90deg }
 }
+
+.tools { display: flex }
+.tools svg { width: 1.3rem; height: 1.3rem }
+
+.help { width: 35rem }
+.help ul { padding-inline-start: 1.1rem }
+.help li { margin: 0.5rem 0 }

@@ -1,24 +1,14 @@
 import icons { Icon }
 import widgets/tabs
+import ./keyboard { key_down, key_up }
 import ./game
+import ./help { Help }
 import ./instruments { Instruments }
 import ./levels { Level }
 import ./results { Results }
 import ./saved
 import ./scoreboard { Scoreboard }
 import ./stage { HeatZone, Stage }
-
-// Space heats wherever the focus is, so it mustn't also click the button that was last used.
-fn key_down(event: KeyEvent) {
-  if event.key != " " { return }
-  event.prevent_default()
-  if not event.repeat { game.press(:key(event.key)) }
-}
-
-fn key_up(event: KeyEvent) {
-  if event.key == " " and game.is_heating { event.prevent_default() }
-  game.release(:key(event.key))
-}
 
 view Page() {
   <main class="dark" on.keydown={key_down(event)} on.keyup={key_up(event)}>
@@ -28,6 +18,11 @@ view Page() {
         <p>"A crystal that charges only as it warms or cools"</p>
       </hgroup>
       <LevelTabs/>
+      <div class="tools">
+        <button class="ghost icon" aria-label="How it works" on.click={game.open_help()}>
+          <Icon name={icons.circle_question_mark}/>
+        </button>
+      </div>
     </header>
     <tabs.Panel id="hearths" class="play">
       <Stage/>
@@ -37,6 +32,7 @@ view Page() {
       <HeatButton/>
     </tabs.Panel>
     if game.shows_results { <Results/> }
+    if game.shows_help { <Help/> }
   </main>
 }
 
@@ -67,6 +63,13 @@ view Brief() {
         <Icon name={icons.rotate_ccw}/>"Start over"
       </button>
       <button class="small" on.click={game.demonstrate()}><Icon name={icons.eye}/>"Show me"</button>
+      <button class="small" on.click={game.toggle_pause()}>
+        if game.is_paused {
+          <Icon name={icons.play}/>"Resume"
+        } else {
+          <Icon name={icons.pause}/>"Pause"
+        }
+      </button>
     </div>
   </section>
 }

@@ -13,10 +13,14 @@ const longest_frame_ms = 125.0
 pub var level = saved.earned.opening_level()
 pub var round = Round(@level.design().setup)
 pub var is_demonstrating = false
+pub var is_paused = false
 pub var shows_results = false
+pub var shows_help = false
 var button = Heater()
 
 pub live design = @level.design()
+pub live is_running = not @is_paused and not @shows_help
+pub live has_dialog = @shows_results or @shows_help
 pub live score = @round.score()
 pub live stars = @score.stars(@design.par)
 
@@ -31,6 +35,7 @@ pub fn start(chosen: Level) {
   @round = Round(chosen.design().setup)
   @button = Heater()
   @is_demonstrating = false
+  @is_paused = false
   @shows_results = false
 }
 
@@ -40,7 +45,7 @@ pub fn demonstrate() {
 }
 
 task end_demonstration {
-  run while @is_demonstrating and @score.is_finished()
+  run while @is_running and @is_demonstrating and @score.is_finished()
 
   await sleep(2s)
   start(@level)
@@ -53,15 +58,26 @@ task end_round {
 
   // This gives the last specks time to settle before the card covers them.
   await sleep(900ms)
+  await until not @shows_help
   @button = Heater()
   @shows_results = true
 }
 
 pub fn close_results() { @shows_results = false }
 
+pub fn open_help() {
+  @button = Heater()
+  @shows_help = true
+}
+
+pub fn close_help() { @shows_help = false }
+
+pub fn toggle_pause() { @is_paused = not @is_paused }
+
 // A player who takes over starts afresh, and gets no credit for the demonstration's work.
 pub fn press(holder: Holder) {
   if @is_demonstrating { start(@level) }
+  @is_paused = false
   @button.press(holder)
 }
 
@@ -76,6 +92,8 @@ task release_on_blur {
 }
 
 task run_clock {
+  run while @is_running
+
   var last_frame = await Window.next_frame()
 
   // Starting halfway through a tick keeps jitter in the frame times from moving ticks between

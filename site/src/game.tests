@@ -1,5 +1,5 @@
 import test_tabs { css, wait }
-import ./helpers { choose_level, open_game, places, score_line, stays_lit }
+import ./helpers { choose_level, hold_space, open_game, places, score_line, stays_lit }
 
 with test_tabs
 
@@ -31,4 +31,44 @@ test "choosing another hearth ends a demonstration" {
   choose_level(tab, 2)
   wait(1500ms)
   expect not stays_lit(tab) and places(tab) == [80, 0, 0, 0]
+}
+
+test "a pause keeps the load where it is, and a press carries on from there" {
+  tab = open_game()
+  wait(1s)
+  hold_space(tab, 1s)
+  tab.press("p")
+  paused = tab.screen()
+  wait(2s)
+  expect tab.screen() == paused and tab.is_visible("Resume")
+  tab.key_down("space")
+  expect stays_lit(tab) and tab.is_visible("Pause") and places(tab)[2] > 40
+  tab.press("r")
+  expect places(tab) == [120, 0, 0, 0]
+}
+
+test "the toy waits while the help is read, and Space doesn't stick" {
+  tab = open_game()
+  wait(1s)
+  tab.key_down("space")
+  wait(1s)
+  tab.click("How it works")
+  tab.key_up("space")
+  before = places(tab)
+  wait(2s)
+  expect places(tab) == before
+  tab.click("Back to the hearth")
+  expect not stays_lit(tab)
+  wait(1s)
+  expect places(tab)[3] > 0
+}
+
+test "a hidden tab doesn't run on" {
+  tab = open_game()
+  hold_space(tab, 200ms)
+  tab.hide()
+  wait(1m)
+  tab.show()
+  wait(500ms)
+  expect score_line(tab)[3] == "1 / par 6"
 }

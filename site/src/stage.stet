@@ -1,5 +1,6 @@
 // The picture of the hearth, which is also one big button.
 import browser
+import ./crystal { ticks_per_second }
 import ./game
 import ./paint/fireplace { paint_fireplace }
 import ./paint/pen { fit_to_screen }
@@ -16,9 +17,10 @@ fn keep_backdrop_sharp(canvas: HTMLCanvasElement) {
 fn animate(canvas: HTMLCanvasElement) {
   pen = canvas.get_context("2d") else return
   loop {
-    now = await Window.next_frame()
+    _ = await Window.next_frame()
     is_calm = Window.matches_media("(prefers-reduced-motion: reduce)")
-    paint_scene(pen, game.round.world, game.is_heating, if is_calm { 0.0 } else { now / 1000.0 })
+    seconds = F64(game.round.world.arm.ticks) / F64(ticks_per_second)
+    paint_scene(pen, game.round.world, game.is_heating, if is_calm { 0.0 } else { seconds })
   }
 }
 
@@ -38,6 +40,7 @@ pub view HeatZone(children: view(), ...div) {
 }
 
 fn caption() -> Str {
+  if game.is_paused { return "Paused. Press to carry on." }
   if game.is_demonstrating { return "Demonstration. Press to have a go yourself." }
   if game.score.is_finished() { return "Every speck is in a dish." }
   if game.score.swings == 0 {

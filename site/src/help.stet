@@ -1,0 +1,38 @@
+// What the crystal is, and how to play with it.
+import widgets/dialog
+import widgets/shortcuts
+import ./keyboard { commands }
+import ./game
+
+pub view Help() {
+  <dialog.Dialog class="help" aria-labelledby="help-title" on.close={game.close_help()}>
+    <h2 id="help-title" tabindex="-1" autofocus>"How it works"</h2>
+    <p>
+      "Around 1700, Dutch traders found that a tourmaline from Ceylon drew ashes to itself when it "
+      "lay in the embers. They called it " <i lang="nl">"aschentrekker"</i> ", the ash puller. "
+      "The effect is pyroelectricity, and this is a simplified toy of it."
+    </p>
+    <ul>
+      <li>
+        <strong class="positive">"Warming charges it. "</strong>
+        "The charge leaks away as the heat levels off, so holding on forever gets you nothing."
+      </li>
+      <li>
+        <strong class="negative">"Cooling charges it the other way. "</strong>
+        "It drops its load as it passes zero, and then pulls again. A quick tap cancels that pull."
+      </li>
+      <li>
+        <strong>"A speck clings only while the pull exceeds its weight. "</strong>
+        "On the arm's gauge, the gray mark holds any ash, and the gold mark any glitter."
+      </li>
+      <li>
+        <strong>"Sort every speck into its own dish. "</strong>
+        "What you drop slides back for another try. What lands in a dish stays there."
+      </li>
+    </ul>
+    <shortcuts.Sheet commands={commands}/>
+    <footer class="row">
+      <button class="primary" on.click={game.close_help()}>"Back to the hearth"</button>
+    </footer>
+  </dialog.Dialog>
+}

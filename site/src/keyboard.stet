@@ -1,0 +1,39 @@
+// The keyboard.
+import widgets/shortcuts { Command, Listener }
+import ./game
+
+pub type Action = start_over | demonstrate | pause | help
+
+pub const commands: List<Command<Action>> = [
+  Command { id: :start_over, label: "Start over", keys: "r" },
+  Command { id: :demonstrate, label: "Show me", keys: "s" },
+  Command { id: :pause, label: "Pause or resume", keys: "p" },
+  Command { id: :help, label: "How it works", keys: "?" },
+]
+
+var listener = Listener()
+
+fn run(chosen: Action) {
+  match chosen {
+    :start_over => game.start(game.level)
+    :demonstrate => game.demonstrate()
+    :pause => game.toggle_pause()
+    :help => game.open_help()
+  }
+}
+
+// Space heats wherever the focus is, so it mustn't also click the button that was last used.
+pub fn key_down(event: KeyEvent) {
+  if event.key == " " { event.prevent_default() }
+  if event.repeat { return }
+  if event.key == " " {
+    game.press(:key(event.key))
+  } else if @listener.press(event, commands) is some(chosen) {
+    run(chosen)
+  }
+}
+
+pub fn key_up(event: KeyEvent) {
+  if event.key == " " and not game.has_dialog { event.prevent_default() }
+  game.release(:key(event.key))
+}
