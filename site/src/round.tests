@@ -22,6 +22,7 @@ test "swings count from the first press to the last speck, and glitter in the as
   run(edit round, false, 3000)
   expect round.is_finished()
   expect round.score() == Score { total: 8, sorted: 5, strays: 3, dropped: 0, swings: 2 }
+  expect round.world.share_in(setup.dishes[0]) == 1.0
 }
 
 test "letting go early drops the glitter, while the ash rides on to its dish" {

@@ -73,6 +73,12 @@ fn World.reach(self) -> F64 {
   bare_reach / (1.0 + shielding * F64(@specks.count(speck => speck.place is :crystal)))
 }
 
+// How much of its own kind a dish has gathered, from 0 to 1.
+pub fn World.share_in(self, dish: Dish) -> F64 {
+  gathered = @specks.count(speck => speck.is_sorted() and speck.place == :dish(dish))
+  F64(gathered) / F64(max(@specks.count(speck => speck.kind == dish.kind), 1))
+}
+
 // How many specks are in each place.
 pub data Tally { hearth: Int = 0, air: Int = 0, crystal: Int = 0, dishes: Int = 0 }
 

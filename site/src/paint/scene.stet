@@ -1,6 +1,7 @@
 // Paints everything that moves, from back to front.
 import browser
 import ../world { World }
+import ./air { paint_air }
 import ./pen { Pen, fit_to_screen }
 import ./pendulum { paint_pendulum }
 import ./specks { paint_speck }
@@ -16,12 +17,13 @@ pub fn paint_scene(pen: Pen, world: World, is_heating: Bool, seconds: F64) {
   pen.translate(scene_width / 2.0, 0)
 
   specks = world.specks.sorted_by(speck => speck.spot.y)
+  paint_air(pen, world.setup.draft, seconds)
   paint_basin(pen)
   for speck in specks {
     if speck.place is :hearth { paint_speck(pen, speck, seconds) }
   }
 
-  for dish in world.setup.dishes { paint_dish(pen, dish) }
+  for dish in world.setup.dishes { paint_dish(pen, dish, world.share_in(dish)) }
   paint_pendulum(pen, world, is_heating, seconds)
   for speck in specks {
     if speck.place is not :hearth { paint_speck(pen, speck, seconds) }

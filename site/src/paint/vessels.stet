@@ -1,7 +1,8 @@
 // Paints the iron basin and the dishes.
 import browser
 import ../hearth { Dish, floor_y, wall_distance }
-import ./pen { Pen, blend, oval }
+import ../vector { Vector }
+import ./pen { Pen, blend, glow, kind_color, oval }
 
 pub fn paint_basin(pen: Pen) {
   pen.fill_style = blend(pen, (0.0, 545.0), (0.0, 640.0), ["#1b1413", "#150f0e", "#2a130b"])
@@ -38,8 +39,8 @@ fn basin_band(pen: Pen, top: F64, bottom: F64) {
   pen.fill()
 }
 
-// Ash goes in pewter, and glitter in brass.
-pub fn paint_dish(pen: Pen, dish: Dish) {
+// Ash goes in pewter, and glitter in brass. A dish shines as it gathers its share of them.
+pub fn paint_dish(pen: Pen, dish: Dish, share: F64) {
   (shade, shine, inside) = match dish.kind {
     :ash => ("#5d6470", "#e3e8ee", "#171c2a")
     :glitter => ("#8a5a14", "#ffdf86", "#2e0d12")
@@ -50,6 +51,7 @@ pub fn paint_dish(pen: Pen, dish: Dish) {
   foot_y = max(floor_y(dish.x) - dish.rim_y() + 4.0, 38.0)
   pen.save()
   pen.translate(dish.x, dish.rim_y())
+  glow(pen, Vector {}, 1.5 * radius, kind_color(dish.kind), 0.55 * share)
 
   pen.fill_style = shade
   pen.fill_rect(-7, 20, 14, foot_y - 20.0)
