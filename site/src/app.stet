@@ -8,21 +8,24 @@ import ./levels { Level }
 import ./results { Results }
 import ./saved
 import ./scoreboard { Scoreboard }
+import ./sound
 import ./stage { HeatZone, Stage }
 
 view Page() {
-  <main class="dark" on.keydown={key_down(event)} on.keyup={key_up(event)}>
+  <main
+    class="dark"
+    on.keydown={key_down(event)}
+    on.keyup={key_up(event)}
+    on.pointerdown={sound.wake()}
+    on.pointerup={sound.wake()}
+  >
     <header>
       <hgroup>
         <h1>"The Ash Puller"</h1>
         <p>"A crystal that charges only as it warms or cools"</p>
       </hgroup>
       <LevelTabs/>
-      <div class="tools">
-        <button class="ghost icon" aria-label="How it works" on.click={game.open_help()}>
-          <Icon name={icons.circle_question_mark}/>
-        </button>
-      </div>
+      <Tools/>
     </header>
     <tabs.Panel id="hearths" class="play">
       <Stage/>
@@ -52,6 +55,21 @@ view LevelTabs() {
       </span>
     }
   </tabs.Tabs>
+}
+
+view Tools() {
+  <div class="tools">
+    <button
+      class="ghost icon"
+      aria-label={if saved.is_muted { "Turn sound on" } else { "Turn sound off" }}
+      on.click={sound.toggle()}
+    >
+      <Icon name={if saved.is_muted { icons.volume_x } else { icons.volume_2 }}/>
+    </button>
+    <button class="ghost icon" aria-label="How it works" on.click={game.open_help()}>
+      <Icon name={icons.circle_question_mark}/>
+    </button>
+  </div>
 }
 
 view Brief() {

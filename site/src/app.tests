@@ -69,3 +69,15 @@ test "Space heats without clicking the button that has the focus" {
   hold_space(tab, 1500ms)
   expect places(tab)[2] > 40
 }
+
+test "the sound can be turned off in the middle of a round, and stays off" {
+  tab = open_game()
+  hold_space(tab, 500ms)
+  tab.click("Turn sound off")
+  wait(300ms)
+  tab.reload()
+  expect tab.is_visible("Turn sound on")
+  tab.press("m")
+  hold_space(tab, 300ms)
+  expect tab.is_visible("Turn sound off")
+}

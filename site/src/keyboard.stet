@@ -1,13 +1,15 @@
 // The keyboard.
 import widgets/shortcuts { Command, Listener }
 import ./game
+import ./sound
 
-pub type Action = start_over | demonstrate | pause | help
+pub type Action = start_over | demonstrate | pause | mute | help
 
 pub const commands: List<Command<Action>> = [
   Command { id: :start_over, label: "Start over", keys: "r" },
   Command { id: :demonstrate, label: "Show me", keys: "s" },
   Command { id: :pause, label: "Pause or resume", keys: "p" },
+  Command { id: :mute, label: "Sound on or off", keys: "m" },
   Command { id: :help, label: "How it works", keys: "?" },
 ]
 
@@ -18,6 +20,7 @@ fn run(chosen: Action) {
     :start_over => game.start(game.level)
     :demonstrate => game.demonstrate()
     :pause => game.toggle_pause()
+    :mute => sound.toggle()
     :help => game.open_help()
   }
 }
@@ -26,6 +29,7 @@ fn run(chosen: Action) {
 pub fn key_down(event: KeyEvent) {
   if event.key == " " { event.prevent_default() }
   if event.repeat { return }
+  sound.wake()
   if event.key == " " {
     game.press(:key(event.key))
   } else if @listener.press(event, commands) is some(chosen) {
