@@ -177,3 +177,28 @@ dialog h2 { outline: none; font-size: 1.7rem }
 .help { width: 35rem }
 .help ul { padding-inline-start: 1.1rem }
 .help li { margin: 0.5rem 0 }
+
+/* On an upright phone or tablet there's one column, with the button just under the picture. */
+@media (max-width: 56rem) and (orientation: portrait), (max-width: 38rem) {
+  main { padding: 0 0.75rem 1rem }
+  main > header { flex-wrap: wrap; column-gap: 0 }
+  hgroup { flex: 1 }
+  h1 { font-size: 1.6rem }
+  hgroup p { font-size: 0.82rem }
+  [role=tablist] { order: 1; width: 100% }
+  [role=tab] { flex: 1; width: auto; min-width: 0; height: 2.75rem }
+  .play { grid-template: none / minmax(0, 1fr) }
+  .stage { order: -2; grid-row: auto; margin-inline: -0.75rem; border-radius: 0 }
+  .heat { order: -1 }
+}
+
+/* On a phone that's held sideways, the picture fits the height and stays put beside the rest. */
+@media (max-height: 34rem) and (min-width: 38.01rem) {
+  main > header { padding: 0.3rem 0 }
+  h1 { font-size: 1.3rem }
+  hgroup p { display: none }
+  [role=tab] { width: 2.6rem; height: 2.4rem }
+  .play { grid-template-columns: minmax(0, calc((100dvh - 3.4rem) * 900 / 680)) minmax(18rem, 1fr) }
+  .stage { position: sticky; top: 0.5rem; order: -2 }
+  .heat { order: -1 }
+}

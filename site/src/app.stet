@@ -16,7 +16,8 @@ view Page() {
     class="dark"
     on.keydown={key_down(event)}
     on.keyup={key_up(event)}
-    on.pointerdown={sound.wake()}
+    // A browser allows sound when a finger lifts, and not when it lands.
+    on.pointerdown={if not event.touch { sound.wake() }}
     on.pointerup={sound.wake()}
   >
     <header>

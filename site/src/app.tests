@@ -81,3 +81,20 @@ test "the sound can be turned off in the middle of a round, and stays off" {
   hold_space(tab, 300ms)
   expect tab.is_visible("Turn sound off")
 }
+
+test "the picture and the button both fit on the first screen" {
+  set_time_limit(120s)
+  tab = open_game()
+  for size in [
+    (320, 600), (390, 800), (844, 390), (820, 1180), (1024, 700), (1366, 680), (1920, 1080),
+  ] {
+    tab.resize(size.0, size.1)
+    expect not tab.overflows_horizontally(css("html"))
+    for box in tab.bounding_boxes(css("#scene, #heat")) { expect box.y + box.height <= F64(size.1) }
+  }
+}
+
+test "random use breaks nothing" {
+  set_time_limit(120s)
+  open_game().run_random_steps(40)
+}
