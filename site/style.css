@@ -57,7 +57,7 @@ hgroup p { margin: 0; font: italic 1rem var(--font-heading) }
 
 [role=tab][aria-selected=true] { border-color: #f08a3c; background: #3a1f10; box-shadow: none }
 
-.brief p { margin: 0.3rem 0 0.7rem; color: #d5c7b8 }
+.brief p { margin: 0.3rem 0 0.7rem; color: #d5c7b8; font-size: 0.95rem }
 
 .stage {
   position: relative;
@@ -177,6 +177,14 @@ dialog h2 { outline: none; font-size: 1.7rem }
 .help { width: 35rem }
 .help ul { padding-inline-start: 1.1rem }
 .help li { margin: 0.5rem 0 }
+
+/* On a short laptop screen, the side column closes up so that the button still shows. */
+@media (max-height: 45rem) {
+  .play { row-gap: 0.4rem }
+  .brief p { font-size: 0.875rem }
+  .scoreboard .figures { padding: 0.25rem 0 }
+  #heat { height: 3.2rem }
+}
 
 /* On an upright phone or tablet there's one column, with the button just under the picture. */
 @media (max-width: 56rem) and (orientation: portrait), (max-width: 38rem) {

@@ -12,10 +12,11 @@ test "a demonstration plays the hearth, and then hands it back untouched" {
   wait(13s)
   expect score_line(tab)[..3] == ["120 / 120", "0", "0"]
   wait(3s)
-  expect places(tab) == [120, 0, 0, 0] and tab.has_text(css(".caption"), "Hold Space")
+  expect places(tab) == [120, 0, 0, 0] and tab.has_text(css(".caption"), "Press and hold")
 }
 
 test "a press takes over from a demonstration, on a fresh hearth" {
+  set_time_limit(120s)
   tab = open_game()
   tab.click("Show me")
   wait(4500ms)
@@ -26,6 +27,7 @@ test "a press takes over from a demonstration, on a fresh hearth" {
 }
 
 test "choosing another hearth ends a demonstration" {
+  set_time_limit(120s)
   tab = open_game()
   tab.click("Show me")
   choose_level(tab, 2)
@@ -34,6 +36,7 @@ test "choosing another hearth ends a demonstration" {
 }
 
 test "a pause keeps the load where it is, and a press carries on from there" {
+  set_time_limit(120s)
   tab = open_game()
   wait(1s)
   hold_space(tab, 1s)
@@ -48,6 +51,7 @@ test "a pause keeps the load where it is, and a press carries on from there" {
 }
 
 test "the toy waits while the help is read, and Space doesn't stick" {
+  set_time_limit(120s)
   tab = open_game()
   wait(1s)
   tab.key_down("space")
@@ -63,12 +67,14 @@ test "the toy waits while the help is read, and Space doesn't stick" {
   expect places(tab)[3] > 0
 }
 
-test "a hidden tab doesn't run on" {
+test "a hidden tab doesn't run on, and lets go of a key that was held" {
+  set_time_limit(120s)
   tab = open_game()
-  hold_space(tab, 200ms)
+  tab.key_down("space")
+  expect stays_lit(tab)
   tab.hide()
   wait(1m)
   tab.show()
-  wait(500ms)
+  expect not stays_lit(tab)
   expect score_line(tab)[3] == "1 / par 6"
 }

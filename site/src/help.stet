@@ -19,14 +19,14 @@ pub view Help() {
       </li>
       <li>
         <strong class="negative">"Cooling charges it the other way. "</strong>
-        "It drops its load as it passes zero, and then pulls again. A quick tap cancels that pull."
+        "It drops its load as it passes zero, and then pulls again. A short press cancels that pull."
       </li>
       <li>
         <strong>"A speck clings only while the pull exceeds its weight. "</strong>
         "On the arm's gauge, the gray mark holds any ash, and the gold mark any glitter."
       </li>
       <li>
-        <strong>"Sort every speck into its own dish. "</strong>
+        <strong>"Sort the ash and the glitter into their own dishes. "</strong>
         "What you drop slides back for another try. What lands in a dish stays there."
       </li>
     </ul>

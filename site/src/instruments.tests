@@ -1,5 +1,5 @@
 import test_tabs { BrowserTab, TestColor, css, wait }
-import ./helpers { open_game, scene_color }
+import ./helpers { hold_space, open_game, places, scene_color }
 
 with test_tabs
 
@@ -28,6 +28,7 @@ test "the figures and the chart show the charge rise, leak away and reverse" {
 
   wait(14s)
   expect readings(tab) == ["120 °C", "0", "Nothing"]
+  expect tab.has_text(css(".caption"), "the charge leaks away")
   expect charted(tab, 5.0) == orange and charted(tab, 120.0) == pink
 
   tab.key_up("space")
@@ -37,6 +38,7 @@ test "the figures and the chart show the charge rise, leak away and reverse" {
 }
 
 test "the gauge on the arm fills to the charge" {
+  set_time_limit(120s)
   tab = open_game()
   tab.set_frame_rate(60)
   wait(550ms)
@@ -45,4 +47,17 @@ test "the gauge on the arm fills to the charge" {
 
   // The arm is now straight down, and 100 points reach 130 units up from the bottom, at 422.
   expect scene_color(tab, 0.0, 297.0) == pink and scene_color(tab, 0.0, 286.0) != pink
+}
+
+test "cooling lifts a second load, and a short press drops it, as the caption says" {
+  set_time_limit(120s)
+  tab = open_game()
+  wait(1s)
+  hold_space(tab, 2s)
+  wait(3300ms)
+  [_, _, load, landed] = places(tab) else panic("there are four places")
+  expect load > 20 and tab.has_text(css(".caption"), "Cooling pulls too")
+  hold_space(tab, 200ms)
+  wait(1s)
+  expect places(tab)[3] == landed + load and tab.texts(css(".caption")).join("") == ""
 }

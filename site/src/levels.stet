@@ -36,7 +36,7 @@ const right_glitter_dish = Dish { kind: :glitter, x: 305.0, radius: 80.0 }
 
 const first_ash = Design {
   title: "First ash",
-  hint: "Start heating as the crystal swoops toward the ash, and let go over a dish. Then watch: it charges again as it cools.",
+  hint: "Carry the ash to the dishes. Start heating as the crystal swoops toward the heap, and let go as it reaches a dish. Then watch: it charges again as it cools.",
   setup: Setup {
     heaps: [Heap { kind: :ash, count: 120, radius: 95.0 }],
     dishes: [left_ash_dish, right_ash_dish],
@@ -75,7 +75,7 @@ const two_heaps = Design {
 
 const light_touch = Design {
   title: "Light touch",
-  hint: "Now they're mixed. Use short pulses to keep the charge in the gray band, where only ash rises. Then come back for the glitter.",
+  hint: "Now they're mixed. Use short pulses to keep the charge a little above the gauge's gray mark, where only ash rises. Then come back for the glitter.",
   setup: Setup {
     heaps: [
       Heap { kind: :ash, count: 70, radius: 95.0 },

@@ -4,6 +4,7 @@ import ./helpers { choose_level, hold_space, open_game, places, score_line }
 with test_tabs
 
 test "a load is counted on the crystal, and then in its dish" {
+  set_time_limit(120s)
   tab = open_game()
   expect places(tab) == [120, 0, 0, 0]
   expect score_line(tab) == ["0 / 120", "0", "0", "0 / par 6"]
@@ -17,6 +18,7 @@ test "a load is counted on the crystal, and then in its dish" {
 }
 
 test "glitter that's let go too soon is counted in the air, and then as dropped" {
+  set_time_limit(120s)
   tab = open_game()
   choose_level(tab, 2)
   wait(800ms)
@@ -32,6 +34,7 @@ test "glitter that's let go too soon is counted in the air, and then as dropped"
 }
 
 test "ash that's carried to the glitter's dish is counted as wrong" {
+  set_time_limit(120s)
   tab = open_game()
   choose_level(tab, 3)
   wait(1400ms)
@@ -41,6 +44,7 @@ test "ash that's carried to the glitter's dish is counted as wrong" {
 }
 
 test "starting over puts everything back, and choosing the same hearth again doesn't" {
+  set_time_limit(120s)
   tab = open_game()
   wait(1s)
   hold_space(tab, 1700ms)

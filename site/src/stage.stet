@@ -5,6 +5,7 @@ import ./game
 import ./paint/fireplace { paint_fireplace }
 import ./paint/pen { fit_to_screen }
 import ./paint/scene { paint_scene, scene_height, scene_width }
+import ./readings { coaching }
 
 fn keep_backdrop_sharp(canvas: HTMLCanvasElement) {
   pen = canvas.get_context("2d") else return
@@ -44,10 +45,10 @@ fn caption() -> Str {
   if game.is_demonstrating { return "Demonstration. Press to have a go yourself." }
   if game.score.is_finished() { return "Every speck is in a dish." }
   if game.score.swings == 0 {
-    return "Hold Space, or press anywhere here, to heat the crystal."
+    return "Press and hold here, or on Space, to heat the crystal."
   }
 
-  ""
+  if game.level == :first_ash { coaching(game.round.world, game.is_heating) } else { "" }
 }
 
 pub view Stage() {
