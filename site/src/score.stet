@@ -16,6 +16,7 @@ pub fn Score.slips(self) -> Int { @strays + @dropped }
 
 // To pass, four specks in five have to reach the right dish.
 pub fn Score.needed(self) -> Int { (4 * @total).ceil_div(5) }
+pub fn Score.can_still_pass(self) -> Bool { @total - @strays >= @needed() }
 
 pub fn Score.earns(self, star: Star, par: Int) -> Bool {
   // Hurrying everything into one dish earns nothing.

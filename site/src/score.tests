@@ -13,3 +13,8 @@ test "39 of 48 is a pass, and 38 earns nothing however quick it was" {
 }
 
 test "an unfinished round has no stars" { expect Score { ..perfect, sorted: 47 }.stars(10) == 0 }
+
+test "a round is lost at the tenth stray of 48" {
+  expect Score { ..perfect, sorted: 0, strays: 9 }.can_still_pass()
+  expect not Score { ..perfect, sorted: 0, strays: 10 }.can_still_pass()
+}

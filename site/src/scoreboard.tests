@@ -41,6 +41,7 @@ test "ash that's carried to the glitter's dish is counted as wrong" {
   hold_space(tab, 1400ms)
   wait(1500ms)
   expect score_line(tab)[..3] == ["{places(tab)[3] - 50} / 100", "50", "0"]
+  expect tab.has_text(css(".caption"), "Too many are in the wrong dish")
 }
 
 test "starting over puts everything back, and choosing the same hearth again doesn't" {

@@ -44,6 +44,10 @@ fn caption() -> Str {
   if game.is_paused { return "Paused. Press to carry on." }
   if game.is_demonstrating { return "Demonstration. Press to have a go yourself." }
   if game.score.is_finished() { return "Every speck is in a dish." }
+  if not game.score.can_still_pass() {
+    return "Too many are in the wrong dish for a star. Start over, or practice on."
+  }
+
   if game.score.swings == 0 {
     return "Press and hold here, or on Space, to heat the crystal."
   }
