@@ -74,9 +74,10 @@ pub fn close_help() { @shows_help = false }
 
 pub fn toggle_pause() { @is_paused = not @is_paused }
 
-// A player who takes over starts afresh, and gets no credit for the demonstration's work.
+// A player who takes over starts afresh, and gets no credit for the demonstration's work. A
+// press during a pause only ends the pause.
 pub fn press(holder: Holder) {
-  if @is_demonstrating { start(@level) }
+  if @is_demonstrating and not @is_paused { start(@level) }
   @is_paused = false
   @button.press(holder)
 }

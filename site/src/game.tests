@@ -26,6 +26,16 @@ test "a press takes over from a demonstration, on a fresh hearth" {
   expect not tab.has_text(css(".caption"), "Demonstration")
 }
 
+test "a press carries on with a demonstration that was paused" {
+  set_time_limit(120s)
+  tab = open_game()
+  tab.click("Show me")
+  wait(2s)
+  tab.click("Pause")
+  hold_space(tab, 200ms)
+  expect places(tab)[2] > 40 and tab.has_text(css(".caption"), "Demonstration")
+}
+
 test "choosing another hearth ends a demonstration" {
   set_time_limit(120s)
   tab = open_game()
