@@ -37,6 +37,17 @@ test "the figures and the chart show the charge rise, leak away and reverse" {
   expect charted(tab, 164.0) == blue
 }
 
+// Zero is at 120, and each point is 0.574 from the last. Ash alone is held from 20 points to 52,
+// and glitter from 60.
+test "the chart's bands begin where each kind is held, on both sides of zero" {
+  tab = open_game()
+  for side in [-1.0, 1.0] {
+    colors = [9.0, 14.0, 27.0, 32.0, 37.0].map(distance => charted(tab, 120.0 + side * distance))
+    expect colors.map(color => color.a > 0) == [false, true, true, false, true]
+    expect colors[1].b > 180 and colors[4].b < 80
+  }
+}
+
 test "the gauge on the arm fills to the charge" {
   set_time_limit(120s)
   tab = open_game()

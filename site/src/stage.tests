@@ -1,0 +1,41 @@
+import test_tabs { BrowserTab, wait }
+import ./helpers { choose_level, hold_space, open_game, scene_color }
+
+with test_tabs
+
+// Whether a pale gray flake shows anywhere along a short line through this point.
+fn shows_ash(tab: BrowserTab, x: F64, y: F64) -> Bool {
+  for step in -8..=8 {
+    color = scene_color(tab, x + 4.0 * F64(step), y)
+    if color.a == 255 and 130 < color.b < color.g < color.r < color.b + 14 { return true }
+  }
+
+  false
+}
+
+test "the picture shows ash going from the hearth to the crystal, and then to a dish" {
+  set_time_limit(120s)
+  tab = open_game()
+  wait(1s)
+  expect shows_ash(tab, 0.0, 596.0) and not shows_ash(tab, 300.0, 522.0)
+  hold_space(tab, 1700ms)
+  expect shows_ash(tab, 245.0, 472.0)
+  wait(1600ms)
+  expect shows_ash(tab, 300.0, 522.0) and not shows_ash(tab, -300.0, 522.0)
+}
+
+test "a cold crystal is drawn bare, on the side that it has swung to" {
+  set_time_limit(120s)
+  tab = open_game()
+  expect scene_color(tab, -321.0, 414.0).a == 255 and scene_color(tab, 321.0, 414.0).a < 255
+  wait(2700ms)
+  expect scene_color(tab, 245.0, 472.0).a == 255 and not shows_ash(tab, 245.0, 472.0)
+}
+
+test "the ash dish is pewter and the glitter dish is brass" {
+  tab = open_game()
+  choose_level(tab, 4)
+  wait(200ms)
+  (left, right) = (scene_color(tab, -345.0, 538.0), scene_color(tab, 350.0, 534.0))
+  expect left.b > left.r and right.r > right.b + 80
+}
