@@ -50,8 +50,18 @@ pub spec fn follows_temperature(before: Crystal, after: Crystal) -> Bool {
   kept == 0 or 0 < kept < before.charge or before.charge < kept < 0
 }
 
+// The crystal warms while the button is held and cools while it isn't, until it can go no further.
+pub spec fn follows_button(before: Crystal, after: Crystal, is_heating: Bool) -> Bool {
+  if is_heating {
+    after.temperature > before.temperature or after.temperature == coil_temperature
+  } else {
+    after.temperature < before.temperature or after.temperature == room_temperature
+  }
+}
+
 pub fn Crystal.tick(edit self, is_heating: Bool) {
   claim follows_temperature(old self, self)
+  claim follows_button(old self, self, is_heating)
 
   // At a steady temperature, the charge leaks away.
   claim if @temperature == old @temperature { @charge == 0 or @pull() < old @pull() }
@@ -60,13 +70,9 @@ pub fn Crystal.tick(edit self, is_heating: Bool) {
   claim if @charge > max(old @charge, 0) { @temperature > old @temperature }
   claim if @charge < min(old @charge, 0) { @temperature < old @temperature }
 
-  claim if is_heating {
-    @temperature > old @temperature or @temperature == coil_temperature
-  }
-
-  claim if not is_heating {
-    @temperature < old @temperature or @temperature == room_temperature
-  }
+  // And each does make some, so a crystal that never charged wouldn't do.
+  claim if @temperature > old @temperature and old @charge >= 0 { @charge > 0 }
+  claim if @temperature < old @temperature and old @charge <= 0 { @charge < 0 }
 
   // Rounding up lets the temperature arrive, where it would otherwise stall just short.
   change = if is_heating {

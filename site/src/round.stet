@@ -1,7 +1,7 @@
 // One try at clearing a hearth.
 import ./crystal { Crystal }
 import ./score { Score }
-import ./world { Setup, World }
+import ./world { Setup, World, is_lawful_tick }
 
 // The history has the crystal's last six seconds, oldest first.
 pub const history_size = 360
@@ -19,6 +19,8 @@ pub fn Round.is_finished(self) -> Bool { @world.specks.all(speck => speck.place 
 
 // Swings are counted from the first press until the last speck lands, so watching first is free.
 pub fn Round.tick(edit self, is_heating: Bool) {
+  claim is_lawful_tick(old @world, @world, is_heating)
+
   if @swings == 0 and is_heating { @swings = 1 }
   @world.tick(is_heating)
   if @swings > 0 and @world.arm.is_turning() and not @is_finished() { @swings += 1 }

@@ -2,7 +2,7 @@
 import math { tau }
 import random
 import ./arm { Arm }
-import ./crystal { Crystal, follows_temperature }
+import ./crystal { Crystal, follows_button, follows_temperature }
 import ./hearth { Dish, Kind }
 import ./speck { Forces, Speck, is_lawful_move }
 import ./vector { Vector }
@@ -55,12 +55,20 @@ fn scatter(heap: Heap, edit rng: random.Rng) -> Speck {
   Speck(heap.kind, weight, heap.x + heap.radius * spot.x, Vector { x: side * spot.x, y: spot.y })
 }
 
-pub fn World.tick(edit self, is_heating: Bool) {
-  claim follows_temperature(old @crystal, @crystal)
+// What one tick may do to the toy. No speck is made or lost, and each makes only a lawful move.
+pub spec fn is_lawful_tick(before: World, after: World, is_heating: Bool) -> Bool {
+  identical(after.setup, before.setup)
+    and after.arm.ticks == before.arm.ticks + 1
+    and follows_button(before.crystal, after.crystal, is_heating)
+    and follows_temperature(before.crystal, after.crystal)
+    and after.specks.size == before.specks.size
+    and every i in 0..after.specks.size {
+      is_lawful_move(before.specks[i], after.specks[i], after.crystal.pull())
+    }
+}
 
-  // No speck is made or lost, and each makes only a move that the pull allows.
-  claim @specks.size == old @specks.size
-  claim every i in 0..@specks.size { is_lawful_move(old @specks[i], @specks[i], @crystal.pull()) }
+pub fn World.tick(edit self, is_heating: Bool) {
+  claim is_lawful_tick(old self, self, is_heating)
 
   reach = @reach()
   @crystal.tick(is_heating)
