@@ -29,5 +29,9 @@ pub fn Dish.rim_y(self) -> F64 {
 
 // Whether a speck that makes this move comes down through the dish's mouth.
 pub fn Dish.catches(self, from: Vector, to: Vector) -> Bool {
+  // It takes nothing from beside it, from under its rim, or from the air above.
+  spec is_beside = to.x - @x < -@radius or to.x - @x > @radius
+  claim if is_beside or from.y >= @rim_y() or to.y < @rim_y() { not result }
+
   (to.x - @x).abs() <= @radius and from.y < @rim_y() <= to.y
 }

@@ -51,20 +51,34 @@ fn lying_y(x: F64, spot: Vector) -> F64 { floor_y(x) + 11.0 * spot.y }
 pub fn Speck.is_sorted(self) -> Bool { @place is :dish(dish) and dish.kind == @kind }
 pub fn Speck.is_stray(self) -> Bool { @place is :dish(dish) and dish.kind != @kind }
 
+pub spec fn is_among(dish: Dish, dishes: [Dish]) -> Bool {
+  any other in dishes { identical(other, dish) }
+}
+
 // What one tick may do to a speck, when the pull at the crystal's surface is `pull`.
-pub spec fn is_lawful_move(before: Speck, after: Speck, pull: Int) -> Bool {
+pub spec fn is_lawful_move(before: Speck, after: Speck, pull: Int, dishes: [Dish]) -> Bool {
   is_same_speck = after.kind == before.kind and after.weight == before.weight
   is_held = pull > before.weight
   is_same_speck and match before.place {
     :hearth => after.place is :hearth or (after.place is :air and is_held)
-    :air => after.place is not :crystal or is_held
+    :air => match after.place {
+      :hearth => identical(after.position.y, lying_y(after.position.x, after.spot))
+      :air => true
+      :crystal => is_held
+      :dish(dish) => is_among(dish, dishes) and dish.catches(before.position, after.position)
+    }
     :crystal => if is_held { after.place is :crystal } else { after.place is :air }
     :dish(_) => identical(after.place, before.place)
   }
 }
 
 pub fn Speck.tick(edit self, forces: Forces, dishes: [Dish]) {
-  claim is_lawful_move(old self, self, forces.pull)
+  claim is_lawful_move(old self, self, forces.pull, dishes)
+
+  // A speck that falls through a dish's mouth doesn't come out underneath.
+  claim if old @place is :air and forces.pull <= @weight {
+    (@place is :dish(_)) == any dish in dishes { dish.catches(old @position, @position) }
+  }
 
   match @place {
     :hearth => if @is_lifted_by(forces) { @place = :air } else { @slide() }

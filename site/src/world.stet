@@ -4,7 +4,7 @@ import random
 import ./arm { Arm }
 import ./crystal { Crystal, follows_button, follows_temperature }
 import ./hearth { Dish, Kind }
-import ./speck { Forces, Speck, is_lawful_move }
+import ./speck { Forces, Speck, is_among, is_lawful_move }
 import ./vector { Vector }
 
 // Each clinging speck shields the hearth a little, so one pass can't lift a whole heap.
@@ -30,6 +30,10 @@ pub type World {
   // A speck clings only while the pull exceeds its weight.
   claim every speck in @specks {
     speck.place is not :crystal or @crystal.pull() > speck.weight
+  }
+  // No speck is in a dish that this hearth doesn't have.
+  claim every speck in @specks {
+    if speck.place is :dish(dish) { is_among(dish, @setup.dishes) }
   }
 
 // The same setup always gives the same heaps, so one try can be compared with another.
@@ -63,7 +67,7 @@ pub spec fn is_lawful_tick(before: World, after: World, is_heating: Bool) -> Boo
     and follows_temperature(before.crystal, after.crystal)
     and after.specks.size == before.specks.size
     and every i in 0..after.specks.size {
-      is_lawful_move(before.specks[i], after.specks[i], after.crystal.pull())
+      is_lawful_move(before.specks[i], after.specks[i], after.crystal.pull(), before.setup.dishes)
     }
 }
 
