@@ -13,7 +13,13 @@ pub type Round {
   pub readonly history: List<Crystal> = List.filled(history_size, Crystal()),
 }
 
-pub fn Round.new(setup: Setup) -> Round { Round { world: World(setup) } }
+pub fn Round.new(setup: Setup) -> Round {
+  claim identical(result.world.setup, setup)
+  claim every speck in result.world.specks { speck.place is :hearth and not speck.was_dropped }
+  claim result.world.crystal.charge == 0 and result.swings == 0
+
+  Round { world: World(setup) }
+}
 
 pub fn Round.is_finished(self) -> Bool { @world.specks.all(speck => speck.place is :dish(_)) }
 

@@ -11,7 +11,7 @@ import ./vector { Vector }
 const bare_reach = 84.0
 const shielding = 0.028
 
-pub data Heap { kind: Kind, count: Int, x: F64 = 0.0, radius: F64 }
+pub data Heap { kind: Kind, count: Size, x: F64 = 0.0, radius: F64 }
 
 pub data Setup {
   heaps: List<Heap>,
@@ -20,6 +20,12 @@ pub data Setup {
   // The speed of the air, which is positive to the right.
   draft: F64 = 0.0,
 } where swing_ticks > 0
+
+spec fn count_of(specks: [Speck], kind: Kind) -> Int { specks.count(speck => speck.kind == kind) }
+
+spec fn count_asked(heaps: [Heap], kind: Kind) -> Int {
+  heaps.sum(heap => if heap.kind == kind { heap.count } else { 0 })
+}
 
 pub type World {
   pub readonly setup: Setup,
@@ -31,6 +37,9 @@ pub type World {
   claim every speck in @specks {
     speck.place is not :crystal or @crystal.pull() > speck.weight
   }
+  // There are always as many of each kind as the heaps ask for, and each weighs what its kind may.
+  claim every kind: Kind { count_of(@specks, kind) == count_asked(@setup.heaps, kind) }
+  claim every speck in @specks { speck.kind.lightest <= speck.weight <= speck.kind.heaviest }
   // No speck is in a dish that this hearth doesn't have.
   claim every speck in @specks {
     if speck.place is :dish(dish) { is_among(dish, @setup.dishes) }
@@ -38,12 +47,24 @@ pub type World {
 
 // The same setup always gives the same heaps, so one try can be compared with another.
 pub fn World.new(setup: Setup) -> World {
-  claim every speck in result.specks { speck.place is :hearth }
+  claim identical(result.setup, setup)
+  claim every speck in result.specks { speck.place is :hearth and not speck.was_dropped }
   claim result.crystal.charge == 0
 
   var rng = random.new(1707), specks = List<Speck>()
-  for heap in setup.heaps {
-    for _ in 0..heap.count { specks.push(scatter(heap, edit rng)) }
+  for at, heap in setup.heaps {
+    invariant every kind: Kind {
+      count_of(specks, kind) == count_asked(setup.heaps[..at], kind)
+    }
+
+    for made in 0..heap.count {
+      invariant every kind: Kind {
+        count_of(specks, kind)
+          == count_asked(setup.heaps[..at], kind) + (if kind == heap.kind { made } else { 0 })
+      }
+
+      specks.push(scatter(heap, edit rng))
+    }
   }
 
   World { setup, arm: Arm { swing_ticks: setup.swing_ticks }, crystal: Crystal(), specks }
