@@ -27,6 +27,11 @@ pub fn Round.is_finished(self) -> Bool { @world.specks.all(speck => speck.place 
 pub fn Round.tick(edit self, is_heating: Bool) {
   claim is_lawful_tick(old @world, @world, is_heating)
 
+  // The charge can't jump across zero with a load: when it changes sign, nothing is clinging.
+  claim if (old @world.crystal.charge < 0) != (@world.crystal.charge < 0) {
+    every speck in @world.specks { speck.place is not :crystal }
+  }
+
   if @swings == 0 and is_heating { @swings = 1 }
   @world.tick(is_heating)
   if @swings > 0 and @world.arm.is_turning() and not @is_finished() { @swings += 1 }

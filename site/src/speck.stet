@@ -39,6 +39,11 @@ pub type Speck {
   // On the hearth, it slides downhill until it's this near to the middle.
   resting_distance: F64,
 }
+  // A speck can't come back from the crystal to the hearth without counting as dropped.
+  claim if @place is :crystal or @was_dropped { @has_clung }
+  claim if @place is :hearth and @has_clung { @was_dropped }
+  // An earlier fall never stops a speck from being lifted again.
+  claim if @place is :hearth | :crystal { @falling_ticks == 0 }
 
 pub fn Speck.new(kind: Kind, weight: Int, x: F64, spot: Vector) -> Speck {
   position = Vector { x, y: lying_y(x, spot) }
@@ -55,11 +60,17 @@ pub spec fn is_among(dish: Dish, dishes: [Dish]) -> Bool {
   any other in dishes { identical(other, dish) }
 }
 
+// A speck is dropped when it's back on the hearth after clinging, and it counts as that for good.
+spec fn remembers_drops(before: Speck, after: Speck) -> Bool {
+  after.has_clung == (before.has_clung or after.place is :crystal)
+    and after.was_dropped == (before.was_dropped or (before.has_clung and after.place is :hearth))
+}
+
 // What one tick may do to a speck, when the pull at the crystal's surface is `pull`.
 pub spec fn is_lawful_move(before: Speck, after: Speck, pull: Int, dishes: [Dish]) -> Bool {
   is_same_speck = after.kind == before.kind and after.weight == before.weight
   is_held = pull > before.weight
-  is_same_speck and match before.place {
+  is_same_speck and remembers_drops(before, after) and match before.place {
     :hearth => after.place is :hearth or (after.place is :air and is_held)
     :air => match after.place {
       :hearth => identical(after.position.y, lying_y(after.position.x, after.spot))
@@ -74,6 +85,10 @@ pub spec fn is_lawful_move(before: Speck, after: Speck, pull: Int, dishes: [Dish
 
 pub fn Speck.tick(edit self, forces: Forces, dishes: [Dish]) {
   claim is_lawful_move(old self, self, forces.pull, dishes)
+
+  // A pull that exceeds its weight does lift a speck that's within reach.
+  spec is_in_reach = (forces.tip - old @position).length() <= forces.reach
+  claim if old @place is :hearth and is_in_reach and forces.pull > @weight { @place is :air }
 
   // A speck that falls through a dish's mouth doesn't come out underneath.
   claim if old @place is :air and forces.pull <= @weight {
@@ -129,6 +144,8 @@ fn Speck.ride(edit self, tip: Vector) {
 }
 
 fn Speck.fall(edit self, draft: F64, dishes: [Dish]) {
+  proved require @place is :air
+
   @falling_ticks += 1
   from = @position
   air_push = (Vector { x: draft } - @velocity) * @kind.drag
