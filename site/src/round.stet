@@ -9,7 +9,7 @@ const ticks_per_sample = 4
 
 pub type Round {
   pub readonly world: World,
-  pub readonly swings: Int = 0,
+  pub readonly swings: Size = 0,
   pub readonly history: List<Crystal> = List.filled(history_size, Crystal()),
 }
 
@@ -32,6 +32,14 @@ pub fn Round.tick(edit self, is_heating: Bool) {
     every speck in @world.specks { speck.place is not :crystal }
   }
 
+  // The first press begins a swing, and so does each later turn of the arm until the round is over.
+  spec begun = if is_heating { max(old @swings, 1) } else { old @swings }
+  spec is_at_end = (old @world.arm.ticks + 1) % old @world.setup.swing_ticks == 0
+  claim @swings == if begun > 0 and is_at_end and not @is_finished() { begun + 1 } else { begun }
+
+  // The clock runs on behind the card, but can't change a score whose stars have been saved.
+  claim if old @is_finished() and old @swings > 0 { @score() == old @score() }
+
   if @swings == 0 and is_heating { @swings = 1 }
   @world.tick(is_heating)
   if @swings > 0 and @world.arm.is_turning() and not @is_finished() { @swings += 1 }
@@ -42,6 +50,14 @@ pub fn Round.tick(edit self, is_heating: Bool) {
 }
 
 pub fn Round.score(self) -> Score {
+  claim result.total == @world.specks.size and result.swings == @swings
+  claim result.sorted == @world.specks.count(it => it.place is :dish(dish) and dish.kind == it.kind)
+  claim result.sorted + result.strays == @world.specks.count(speck => speck.place is :dish(_))
+  claim result.dropped == @world.specks.count(speck => speck.was_dropped)
+
+  // The page ends a round by its score, and mustn't do so while a speck is still out.
+  claim result.is_finished() == every speck in @world.specks { speck.place is :dish(_) }
+
   specks = @world.specks
   Score {
     total: specks.size,

@@ -40,6 +40,7 @@ pub type World {
   // There are always as many of each kind as the heaps ask for, and each weighs what its kind may.
   claim every kind: Kind { count_of(@specks, kind) == count_asked(@setup.heaps, kind) }
   claim every speck in @specks { speck.kind.lightest <= speck.weight <= speck.kind.heaviest }
+  claim @arm.swing_ticks == @setup.swing_ticks
   // No speck is in a dish that this hearth doesn't have.
   claim every speck in @specks {
     if speck.place is :dish(dish) { is_among(dish, @setup.dishes) }
