@@ -74,6 +74,9 @@ pub fn Crystal.tick(edit self, is_heating: Bool) {
   claim if @temperature > old @temperature and old @charge >= 0 { @charge > 0 }
   claim if @temperature < old @temperature and old @charge <= 0 { @charge < 0 }
 
+  // The charge passes through zero gradually.
+  claim if (old @charge < 0) != (@charge < 0) { -point < @charge < point }
+
   // Rounding up lets the temperature arrive, where it would otherwise stall just short.
   change = if is_heating {
     (coil_temperature - @temperature).ceil_div(warming_ticks)

@@ -1,7 +1,7 @@
 // One try at clearing a hearth.
 import ./crystal { Crystal }
 import ./score { Score }
-import ./world { Setup, World, is_lawful_tick }
+import ./world { Setup, World, is_lawful_tick, reversal_drops_load }
 
 // The history has the crystal's last six seconds, oldest first.
 pub const history_size = 360
@@ -26,11 +26,7 @@ pub fn Round.is_finished(self) -> Bool { @world.specks.all(speck => speck.place 
 // Swings are counted from the first press until the last speck lands, so watching first is free.
 pub fn Round.tick(edit self, is_heating: Bool) {
   claim is_lawful_tick(old @world, @world, is_heating)
-
-  // The charge can't jump across zero with a load: when it changes sign, nothing is clinging.
-  claim if (old @world.crystal.charge < 0) != (@world.crystal.charge < 0) {
-    every speck in @world.specks { speck.place is not :crystal }
-  }
+  claim reversal_drops_load(old @world, @world)
 
   // The first press begins a swing, and so does each later turn of the arm until the round is over.
   spec begun = if is_heating { max(old @swings, 1) } else { old @swings }

@@ -93,8 +93,15 @@ pub spec fn is_lawful_tick(before: World, after: World, is_heating: Bool) -> Boo
     }
 }
 
+// The charge can't jump across zero with a load: when it changes sign, nothing is clinging.
+pub spec fn reversal_drops_load(before: World, after: World) -> Bool {
+  is_reversed = (before.crystal.charge < 0) != (after.crystal.charge < 0)
+  not is_reversed or every speck in after.specks { speck.place is not :crystal }
+}
+
 pub fn World.tick(edit self, is_heating: Bool) {
   claim is_lawful_tick(old self, self, is_heating)
+  claim reversal_drops_load(old self, self)
 
   reach = @reach()
   @crystal.tick(is_heating)
