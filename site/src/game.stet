@@ -95,6 +95,9 @@ task release_on_blur {
 task run_clock {
   run while @is_running
 
+  // The clock moves a round on, and never swaps it for a new one.
+  claim Round.new never called
+
   var last_frame = await Window.next_frame()
 
   // Starting halfway through a tick keeps jitter in the frame times from moving ticks between

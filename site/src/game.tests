@@ -1,5 +1,5 @@
 import test_tabs { css, wait }
-import ./helpers { choose_level, hold_space, open_game, places, score_line, stays_lit }
+import ./helpers { choose_level, hold_space, open_game, open_twins, places, score_line, stays_lit }
 
 with test_tabs
 
@@ -87,4 +87,26 @@ test "a hidden tab doesn't run on, and lets go of a key that was held" {
   tab.show()
   expect not stays_lit(tab)
   expect score_line(tab)[3] == "1 / par 6"
+}
+
+test "the page keeps in step with the rules through a long, clumsy round" {
+  set_time_limit(120s)
+  var twins = open_twins(:quick_arm)
+
+  // A small picture is quicker to paint.
+  twins.tab.resize(320, 600)
+  for turn in 0..80 {
+    twins.run(turn % 2 == 0, if turn % 2 == 0 { 400ms } else { 1500ms })
+    (tally, expected) = (twins.round.world.tally(), twins.round.score())
+    expect places(twins.tab) == [tally.hearth, tally.air, tally.crystal, tally.dishes]
+    expect score_line(twins.tab) == [
+      "{expected.sorted} / 140",
+      "{expected.strays}",
+      "{expected.dropped}",
+      "{expected.swings} / par 9",
+    ]
+  }
+
+  last = twins.round.score()
+  expect last.swings == 31 and last.sorted > 0 and last.strays > 0 and last.dropped > 0
 }

@@ -1,4 +1,6 @@
 import test_tabs { BrowserTab, TestColor, css, open_tab, wait }
+import ./levels { Level }
+import ./round { Round }
 
 // Ten frames a second keeps the tests quick, and the toy runs at the same speed.
 pub fn open_game() -> BrowserTab {
@@ -35,4 +37,25 @@ pub fn score_line(tab: BrowserTab) -> List<Text> { tab.texts(css(".score dd")) }
 pub fn stays_lit(tab: BrowserTab) -> Bool {
   wait(300ms)
   tab.count(css("#heat.lit")) == 1
+}
+
+// The page, beside a Round that gets the same presses and so says what the page should show.
+pub data Twins { tab: BrowserTab, round: Round }
+
+pub fn open_twins(level: Level) -> Twins {
+  tab = open_game()
+  choose_level(tab, level.number())
+
+  // Starting over once the clock is running puts the two in step.
+  wait(250ms)
+  tab.press("r")
+  Twins { tab, round: Round(level.design().setup) }
+}
+
+// The time has to be a whole number of frames, which are 24 ticks each.
+pub fn Twins.run(edit self, is_heating: Bool, time: Duration) {
+  require time.ms() % 100 == 0
+
+  if is_heating { hold_space(@tab, time) } else { wait(time) }
+  for _ in 0..24 * time.ms() / 100 { @round.tick(is_heating) }
 }
