@@ -1,5 +1,5 @@
 import test_tabs { css, wait }
-import ./helpers { choose_level, hold_space, open_game, open_twins, places, score_line, stays_lit }
+import ./helpers { choose_level, hold_space, open_game, open_twins, places, score_line, shrink, stays_lit }
 
 with test_tabs
 
@@ -92,9 +92,7 @@ test "a hidden tab doesn't run on, and lets go of a key that was held" {
 test "the page keeps in step with the rules through a long, clumsy round" {
   set_time_limit(120s)
   var twins = open_twins(:quick_arm)
-
-  // A small picture is quicker to paint.
-  twins.tab.resize(320, 600)
+  shrink(twins.tab)
   for turn in 0..80 {
     twins.run(turn % 2 == 0, if turn % 2 == 0 { 400ms } else { 1500ms })
     (tally, expected) = (twins.round.world.tally(), twins.round.score())

@@ -9,6 +9,9 @@ pub fn open_game() -> BrowserTab {
   tab
 }
 
+// A small picture is quicker to paint, which matters in a long round.
+pub fn shrink(tab: BrowserTab) { tab.resize(320, 600) }
+
 pub fn hold_space(tab: BrowserTab, time: Duration) {
   tab.key_down("space")
   wait(time)

@@ -1,5 +1,5 @@
 import test_tabs { BrowserTab, css, wait }
-import ./helpers { choose_level, hold_space, open_game, places, score_line, stays_lit }
+import ./helpers { choose_level, hold_space, open_game, places, score_line, shrink, stays_lit }
 
 with test_tabs
 
@@ -21,6 +21,7 @@ test "a swept hearth earns its stars, which outlast a reload" {
   tab = open_game()
   sweep(tab, 3)
   expect tab.texts(css(".results .earned strong")) == ["Sorted", "Clean", "Swift"]
+  expect tab.is_visible("A master ash puller")
 
   // The cooling crystal lifts a few specks on the way back, and doesn't get them all to a dish.
   dropped = score_line(tab)[2]
@@ -48,9 +49,49 @@ test "a messy round earns less, and leaves a better one standing" {
   wait(5700ms)
   sweep(tab, 3)
   expect tab.texts(css(".results .earned strong")) == ["Sorted"]
+  expect tab.is_visible("The hearth is swept")
   tab.press("escape")
   wait(2s)
   expect tab.count(css(".results")) == 0 and stars_on_tabs(tab)[0] == 3
+}
+
+// Clears the sixth hearth in five swings, each of which takes four seconds.
+fn sweep_two_stops(tab: BrowserTab) {
+  for _ in 0..3 {
+    for (pause, press) in [(1400ms, 1s), (500ms, 300ms), (4100ms, 300ms)] {
+      wait(pause)
+      hold_space(tab, press)
+    }
+
+    wait(400ms)
+  }
+}
+
+test "at par and one swing over, the card's stars are saved, and for that hearth alone" {
+  set_time_limit(120s)
+  (swings, stars, listed, heading) = each(
+    (9, 3, "Sorted Clean Swift", "A master ash puller"),
+    (10, 2, "Sorted Clean", "Neatly done"),
+  )
+
+  tab = open_game()
+  shrink(tab)
+  choose_level(tab, 6)
+
+  // An early tap starts the count, and the sweep begins after six swings.
+  wait(4s * (11 - swings) + 100ms)
+  hold_space(tab, 100ms)
+  wait(4s * (swings - 5) - 200ms)
+
+  // Meanwhile another tab earns stars, which this one doesn't hear of and mustn't overwrite.
+  tab.store(:local, "progress", `{"best":{"heavy_gold":2,"two_stops":1}}`, is_heard: false)
+  sweep_two_stops(tab)
+
+  expect tab.texts(css(".results small"))[2] == "{swings} swings. Par is 9."
+  expect tab.texts(css(".results .earned strong")).join(" ") == listed
+  expect tab.is_visible(heading)
+  tab.reload()
+  expect stars_on_tabs(tab) == [0, 2, 0, 0, 0, stars, 0]
 }
 
 test "everything in one dish is a fail, and a late pulse doesn't dismiss the card" {
