@@ -1,11 +1,15 @@
 import test_tabs { BrowserTab, TestColor, css, wait }
-import ./helpers { hold_space, open_game, places, scene_color }
+import ./arm { beside_tip }
+import ./helpers { Twins, hold_space, open_game, open_twins, places, scene_color }
+import ./vector { Vector }
 
 with test_tabs
 
 const pink = TestColor { r: 255, g: 122, b: 150, a: 255 }
 const blue = TestColor { r: 104, g: 200, b: 255, a: 255 }
 const orange = TestColor { r: 255, g: 120, b: 36, a: 255 }
+const gray = TestColor { r: 208, g: 205, b: 200, a: 255 }
+const gold = TestColor { r: 255, g: 204, b: 64, a: 255 }
 
 fn readings(tab: BrowserTab) -> List<Text> { tab.texts(css(".instruments dd")) }
 
@@ -58,6 +62,33 @@ test "the gauge on the arm fills to the charge" {
 
   // The arm is now straight down, and 100 points reach 130 units up from the bottom, at 422.
   expect scene_color(tab, 0.0, 297.0) == pink and scene_color(tab, 0.0, 286.0) != pink
+}
+
+// The color at this many points up the gauge, whose zero is 112 units from the tip.
+fn gauged(twins: Twins, across: F64, points: F64) -> TestColor {
+  at = beside_tip(twins.round.world.arm.tip(), Vector { x: across, y: -112.0 - 1.304 * points })
+  scene_color(twins.tab, at.x, at.y)
+}
+
+// The heaviest ash weighs 20 points, and the heaviest glitter 60. Where they're sampled, a mark's
+// arrowheads reach 3.8 points each way.
+test "each of the gauge's marks stands where the heaviest of its kind is held" {
+  twins = open_twins(:first_ash)
+  for (points, color) in [(20.0, gray), (60.0, gold)] {
+    for across in [-20.0, 20.0] {
+      marked = [-5.0, -2.5, 2.5, 5.0].map(off => gauged(twins, across, points + off) == color)
+      expect marked == [false, true, true, false]
+    }
+  }
+}
+
+test "a negative charge fills the gauge too, in blue" {
+  set_time_limit(120s)
+  var twins = open_twins(:first_ash)
+  twins.run(true, 3s)
+  twins.run(false, 1500ms)
+  points = F64(-twins.round.world.crystal.charge) / 10_000.0
+  expect gauged(twins, 0.0, points - 1.5) == blue and gauged(twins, 0.0, points + 1.5) != blue
 }
 
 test "cooling lifts a second load, and a short press drops it, as the caption says" {

@@ -1,5 +1,7 @@
-import test_tabs { BrowserTab, wait }
+import test_tabs { BrowserTab, TestColor, wait }
 import ./helpers { choose_level, hold_space, open_game, scene_color }
+import ./hearth { Kind }
+import ./levels { Level }
 
 with test_tabs
 
@@ -38,4 +40,25 @@ test "the ash dish is pewter and the glitter dish is brass" {
   wait(200ms)
   (left, right) = (scene_color(tab, -345.0, 538.0), scene_color(tab, 350.0, 534.0))
   expect left.b > left.r and right.r > right.b + 80
+}
+
+table lining(kind: Kind) -> TestColor {
+  :ash     => TestColor { r: 23, g: 28, b: 42, a: 255 }
+  :glitter => TestColor { r: 46, g: 13, b: 18, a: 255 }
+}
+
+test "every dish is drawn with its mouth where it catches" {
+  set_time_limit(120s)
+  tab = open_game()
+  for level in Level.all {
+    choose_level(tab, level.number())
+    wait(200ms)
+    for dish in level.design().setup.dishes {
+      for side in [-1.0, 1.0] {
+        edge = dish.x + side * dish.radius
+        expect scene_color(tab, edge - 5.0 * side, dish.rim_y()) == lining(dish.kind)
+        expect scene_color(tab, edge + 2.0 * side, dish.rim_y()) != lining(dish.kind)
+      }
+    }
+  }
 }
