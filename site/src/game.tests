@@ -1,5 +1,7 @@
 import test_tabs { css, wait }
-import ./helpers { choose_level, hold_space, open_game, open_twins, places, score_line, shrink, stays_lit }
+import ./helpers {
+  choose_level, hold_space, open_game, open_twins, places, score_line, shrink, stays_lit,
+}
 
 with test_tabs
 

@@ -1,6 +1,8 @@
 import ./hearth { bed_radius, floor_y, wall_distance }
 import ./round { Round }
 import ./score { Score }
+import ./speck { Speck }
+import ./world { World }
 
 fn play(setup: Setup, routine: Routine) -> Score {
   var round = Round(setup)
@@ -53,4 +55,48 @@ test "every heap is in reach and has a dish, and the dishes fit side by side" {
   }
 
   expect free_from <= wall_distance
+}
+
+// Whether a speck's position is where a player would look for its place.
+fn looks_in_place(speck: Speck, world: World) -> Bool {
+  at = speck.position
+  match speck.place {
+    :hearth => at.x.abs() <= wall_distance and (at.y - floor_y(at.x)).abs() <= 11.0
+    :air => at.x.abs() <= wall_distance and 0.0 < at.y <= floor_y(at.x) + 11.0
+    :crystal => (at - world.arm.tip()).length() <= 27.0
+    :dish(dish) => (at.x - dish.x).abs() <= dish.radius and (at.y - dish.rim_y()).abs() <= 11.0
+  }
+}
+
+// Waits and presses in turn, for these numbers of ticks, and checks every move of every speck.
+fn follow_specks(setup: Setup, lengths: [Int]) {
+  var world = World(setup)
+  for turn, length in lengths {
+    for _ in 0..length {
+      before = copy world.specks
+      world.tick(turn % 2 == 1)
+      for i, speck in world.specks {
+        from = before[i].position
+        expect looks_in_place(speck, world) and (speck.position - from).length() <= 12.0
+        if setup.dishes.any(dish => dish.catches(from, speck.position)) {
+          expect speck.place is :dish(_)
+        }
+      }
+    }
+  }
+}
+
+test "no presses make a speck jump, leave its place or pass through a dish" (
+  level: Level,
+  lengths: [u8; 16],
+) {
+  setup = level.design().setup
+  heaps = setup.heaps.map(heap => Heap { ..heap, count: 6 })
+  follow_specks(Setup { ..setup, heaps }, lengths.map(length => Int(length)))
+}
+
+// Random presses found these, in which the last press pulls at a speck just as it reaches a rim.
+test "a dish takes a speck that comes through its mouth while being pulled back" {
+  follow_specks(quick_arm.setup, [72, 328, 140, 35, 17, 62, 79, 53])
+  follow_specks(winnowing.setup, [242, 391, 59, 228, 18, 35, 76, 90])
 }

@@ -90,14 +90,14 @@ pub fn Speck.tick(edit self, forces: Forces, dishes: [Dish]) {
   spec is_in_reach = (forces.tip - old @position).length() <= forces.reach
   claim if old @place is :hearth and is_in_reach and forces.pull > @weight { @place is :air }
 
-  // A speck that falls through a dish's mouth doesn't come out underneath.
-  claim if old @place is :air and forces.pull <= @weight {
+  // A dish takes each loose speck that comes down through its mouth, whatever the pull.
+  claim if old @place is :air and @place is not :crystal {
     (@place is :dish(_)) == any dish in dishes { dish.catches(old @position, @position) }
   }
 
   match @place {
     :hearth => if @is_lifted_by(forces) { @place = :air } else { @slide() }
-    :air => if @is_lifted_by(forces) { @leap(forces) } else { @fall(forces.draft, dishes) }
+    :air => if @is_lifted_by(forces) { @leap(forces, dishes) } else { @fall(forces.draft, dishes) }
     :crystal => if forces.pull > @weight { @ride(forces.tip) } else { @place = :air }
     :dish(dish) => @settle(dish)
   }
@@ -119,7 +119,7 @@ fn Speck.slide(edit self) {
   @position = Vector { x, y: lying_y(x, @spot) }
 }
 
-fn Speck.leap(edit self, forces: Forces) {
+fn Speck.leap(edit self, forces: Forces, dishes: [Dish]) {
   @falling_ticks = 0
   seat = @seat(forces.tip)
   distance = (seat - @position).length()
@@ -131,9 +131,15 @@ fn Speck.leap(edit self, forces: Forces) {
     return
   }
 
+  from = @position
   wanted = (seat - @position) * (leap_speed / distance)
   @velocity += (wanted - @velocity) * (leap_agility * tick_seconds)
   @position += @velocity * tick_seconds
+
+  // A falling speck takes a few ticks to turn around, and may reach a dish first.
+  if dishes.first_where(dish => dish.catches(from, @position)) is some(dish) {
+    @place = :dish(dish)
+  }
 }
 
 // A rider keeps the crystal's velocity, so it's thrown forward when it's let go.
