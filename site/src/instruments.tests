@@ -13,10 +13,10 @@ const gold = TestColor { r: 255, g: 204, b: 64, a: 255 }
 
 fn readings(tab: BrowserTab) -> List<Text> { tab.texts(css(".instruments dd")) }
 
-// The color at this height on the chart's line for the present.
-fn charted(tab: BrowserTab, y: F64) -> TestColor {
+// The color at this height on the chart, where a second is 48 units wide.
+fn charted(tab: BrowserTab, y: F64, seconds_ago: F64 = 0.0) -> TestColor {
   scale = tab.bounding_box(css("#chart")).width / 340.0
-  tab.color_at(css("#chart"), 288.0 * scale, y * scale)
+  tab.color_at(css("#chart"), (288.0 - 48.0 * seconds_ago) * scale, y * scale)
 }
 
 test "the figures and the chart show the charge rise, leak away and reverse" {
@@ -39,6 +39,16 @@ test "the figures and the chart show the charge rise, leak away and reverse" {
   wait(1450ms)
   expect readings(tab)[1..] == ["−76", "Both"]
   expect charted(tab, 164.0) == blue
+}
+
+test "the chart shows where the charge peaked four seconds ago" {
+  set_time_limit(120s)
+  tab = open_game()
+  tab.key_down("space")
+  wait(5250ms)
+  expect charted(tab, 62.5, seconds_ago: 4.0) == pink
+  expect charted(tab, 62.5, seconds_ago: 3.0) != pink
+    and charted(tab, 62.5, seconds_ago: 5.0) != pink
 }
 
 // Zero is at 120, and each point is 0.574 from the last. Ash alone is held from 20 points to 52,

@@ -32,3 +32,15 @@ test "letting go early drops the glitter, while the ash rides on to its dish" {
   run(edit round, false, 390)
   expect round.score() == Score { total: 8, sorted: 5, strays: 0, dropped: 3, swings: 1 }
 }
+
+test "the history has the crystal's last six seconds, oldest first" {
+  var round = Round(setup), crystal = Crystal(), samples = List<Crystal>()
+  for sample in 0..8 * 60 {
+    is_heating = sample % 150 < 50
+    run(edit round, is_heating, 4)
+    for _ in 0..4 { crystal.tick(is_heating) }
+    samples.push(crystal)
+  }
+
+  expect round.history == samples[2 * 60..]
+}
