@@ -5,9 +5,15 @@ import ./levels { Level }
 pub data Progress { best: Map<Text, Int> = Map() }
 pub Progress is Json
 
-pub fn Progress.stars(self, level: Level) -> Int { @best.get(level.name) else 0 }
+pub type StarCount = Int where 0 <= it <= 3
 
-pub fn Progress.record(edit self, level: Level, stars: Int) {
+// The browser may hand back anything, so a number that no round could earn counts as none.
+pub fn Progress.stars(self, level: Level) -> StarCount {
+  saved = @best.get(level.name) else return 0
+  StarCount.of(saved) else 0
+}
+
+pub fn Progress.record(edit self, level: Level, stars: StarCount) {
   claim @stars(level) == max(old @stars(level), stars)
 
   // No round costs the player a star that they already had, on any hearth.

@@ -121,3 +121,10 @@ test "the page opens at the first hearth if what was saved can't be read" {
   tab.reload()
   expect tab.is_visible("1. First ash") and stars_on_tabs(tab).sum() == 0
 }
+
+test "a saved number of stars that no round could earn counts as none" {
+  tab = open_game()
+  tab.store(:local, "progress", `{"best":{"first_ash":-1,"heavy_gold":99,"two_heaps":2}}`)
+  tab.reload()
+  expect tab.is_visible("1. First ash") and stars_on_tabs(tab) == [0, 0, 2, 0, 0, 0, 0]
+}
