@@ -21,7 +21,11 @@ pub fn Round.new(setup: Setup) -> Round {
   Round { world: World(setup) }
 }
 
-pub fn Round.is_finished(self) -> Bool { @world.specks.all(speck => speck.place is :dish(_)) }
+pub fn Round.is_finished(self) -> Bool {
+  claim result == every speck in @world.specks { speck.place is :dish(_) }
+
+  @world.specks.all(speck => speck.place is :dish(_))
+}
 
 // Swings are counted from the first press until the last speck lands, so watching first is free.
 pub fn Round.tick(edit self, is_heating: Bool) {
