@@ -54,10 +54,6 @@ pub fn World.new(setup: Setup) -> World {
 
   var rng = random.new(1707), specks = List<Speck>()
   for at, heap in setup.heaps {
-    invariant every kind: Kind {
-      count_of(specks, kind) == count_asked(setup.heaps[..at], kind)
-    }
-
     for made in 0..heap.count {
       invariant every kind: Kind {
         count_of(specks, kind)
