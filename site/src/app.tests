@@ -68,6 +68,7 @@ test "the picture and the button both fit on the first screen" {
   tab = open_game()
   for size in [
     (320, 600), (390, 800), (844, 390), (820, 1180), (1024, 700), (1366, 680), (1920, 1080),
+    (568, 320), (1366, 625), (1280, 585), (700, 560), (800, 801),
   ] {
     tab.resize(size.0, size.1)
     expect not tab.overflows_horizontally(css("html"))
