@@ -1,5 +1,7 @@
-import test_tabs { css, wait }
-import ./helpers { hold_space, open_game, places, stays_lit }
+import random
+import test_tabs { BrowserTab, css, wait }
+import ./helpers { choose_level, hold_space, open_game, places, stays_lit }
+import ./levels { Level }
 
 with test_tabs
 
@@ -63,16 +65,54 @@ test "the sound can be turned off in the middle of a round, and stays off" {
   expect tab.is_visible("Turn sound off")
 }
 
-test "the picture and the button both fit on the first screen" {
+const narrowest_picture = 250.0
+
+// Which of the things that it takes to play don't fit in a window of this size.
+fn misfits(tab: BrowserTab, width: Int, height: Int) -> List<Text> {
+  tab.resize(width, height)
+  [strip, last_tab, picture, button] = tab.bounding_boxes(
+    css("[role=tablist], [role=tab]:last-child, #scene, #heat")
+  ) else panic("each of the four is always shown")
+
+  var found = List<Text>()
+  if tab.overflows_horizontally(css("html")) { found.push("the page") }
+  if last_tab.x + last_tab.width > strip.x + strip.width + 1.0 { found.push("the last tab") }
+  if picture.y + picture.height > F64(height) or picture.width < narrowest_picture {
+    found.push("the picture")
+  }
+
+  if button.y + button.height > F64(height) or button.overlaps(picture) { found.push("the button") }
+  found.map(part => "{part} at {width} by {height}")
+}
+
+test "the tabs, the picture and the button all fit on the first screen" {
   set_time_limit(120s)
   tab = open_game()
-  for size in [
+  for (width, height) in [
     (320, 600), (390, 800), (844, 390), (820, 1180), (1024, 700), (1366, 680), (1920, 1080),
     (568, 320), (1366, 625), (1280, 585), (700, 560), (800, 801),
   ] {
-    tab.resize(size.0, size.1)
-    expect not tab.overflows_horizontally(css("html"))
-    for box in tab.bounding_boxes(css("#scene, #heat")) { expect box.y + box.height <= F64(size.1) }
+    expect misfits(tab, width, height) == []
+  }
+}
+
+// Short lengths are likelier, since that's where the layouts change.
+fn draw_length(edit rng: random.Rng, least: Int) -> Int {
+  rng.between(least, rng.between(least, 1500))
+}
+
+test "they fit on every hearth, in any window from 320 by 480 or 480 by 260 upward" {
+  set_time_limit(120s)
+  (least_width, least_height) = each((320, 480), (480, 260))
+  tab = open_game()
+  var rng = random.new(1)
+  for level in Level.all {
+    choose_level(tab, level.number())
+    for _ in 0..12 {
+      width = draw_length(edit rng, least_width)
+      height = draw_length(edit rng, least_height)
+      expect misfits(tab, width, height) == []
+    }
   }
 }
 
