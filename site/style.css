@@ -187,7 +187,7 @@ dialog h2 { outline: none; font-size: 1.7rem }
 }
 
 /* On an upright phone or tablet there's one column, with the button just under the picture. */
-@media (max-width: 56rem) and (orientation: portrait), (max-width: 38rem) {
+@media (max-width: 56rem) and (orientation: portrait), (width < 30rem) {
   main { padding: 0 0.75rem 1rem }
   main > header { flex-wrap: wrap; column-gap: 0 }
   hgroup { flex: 1 }
@@ -196,12 +196,20 @@ dialog h2 { outline: none; font-size: 1.7rem }
   [role=tablist] { order: 1; width: 100% }
   [role=tab] { flex: 1; width: auto; min-width: 0; height: 2.75rem }
   .play { grid-template: none / minmax(0, 1fr) }
-  .stage { order: -2; grid-row: auto; margin-inline: -0.75rem; border-radius: 0 }
   .heat { order: -1 }
+
+  .stage {
+    order: -2;
+    grid-row: auto;
+    justify-self: center;
+    width: min(100% + 1.5rem, max(20rem, (100dvh - 13.5rem) * 900 / 680));
+    border-radius: 0;
+  }
 }
 
-/* On a phone that's held sideways, the picture fits the height and stays put beside the rest. */
-@media (max-height: 34rem) and (min-width: 38.01rem) {
+/* In a short or narrow window that's wider than it's tall, such as a phone that's held sideways,
+   the picture fits the height and stays put. The button comes first in the column beside it. */
+@media (orientation: landscape) and (width >= 30rem) and ((height <= 40rem) or (width <= 56rem)) {
   main > header { padding: 0.3rem 0 }
   h1 { font-size: 1.3rem }
   hgroup p { display: none }
@@ -209,4 +217,23 @@ dialog h2 { outline: none; font-size: 1.7rem }
   .play { grid-template-columns: minmax(0, calc((100dvh - 3.4rem) * 900 / 680)) minmax(18rem, 1fr) }
   .stage { position: sticky; top: 0.5rem; order: -2 }
   .heat { order: -1 }
+}
+
+/* On the smallest of those, only the button stands beside the picture, and the rest is below. */
+@media (orientation: landscape) and (30rem <= width < 40rem) {
+  main { padding-inline: 0.75rem }
+  main > header { column-gap: 0.3rem }
+  hgroup { flex: none }
+  h1 { font-size: 1.1rem }
+  [role=tablist] { gap: 0.15rem }
+  [role=tab] { flex-shrink: 1; min-width: 0 }
+
+  .play {
+    grid-template: none / minmax(0, calc((100dvh - 3.4rem) * 900 / 680)) minmax(10rem, 1fr);
+    column-gap: 0.75rem;
+  }
+
+  .play > section { grid-column: span 2 }
+  .stage { position: relative; top: 0; grid-row: auto }
+  .heat { align-self: center }
 }
