@@ -1,4 +1,4 @@
-import test_tabs { BrowserTab, css, wait }
+import test_tabs { BrowserTab, becomes_true, css, wait }
 import ./helpers { choose_level, hold_space, open_game, places, score_line, shrink, stays_lit }
 
 with test_tabs
@@ -104,6 +104,30 @@ test "everything in one dish is a fail, and a late pulse doesn't dismiss the car
   expect tab.texts(css(".results button")) == ["Try again"]
   tab.click("Try again")
   expect places(tab) == [100, 0, 0, 0] and stars_on_tabs(tab).sum() == 0
+}
+
+// Clears the first hearth, and stops as the last speck lands.
+fn land_last_speck(tab: BrowserTab) {
+  sweep(tab, 2)
+  wait(1s)
+  hold_space(tab, 1500ms)
+  expect becomes_true(5s, () => places(tab)[3] == 120)
+}
+
+fn has_card(tab: BrowserTab) -> Bool { tab.count(css(".results")) == 1 }
+
+test "on a phone, one tap too many on the heat button doesn't dismiss the card" {
+  set_time_limit(120s)
+  tab = open_game()
+  shrink(tab)
+  heat = tab.bounding_box(css("#heat"))
+  land_last_speck(tab)
+  expect becomes_true(2s, () => has_card(tab))
+  card = tab.bounding_box(css(".results"))
+  (x, y) = (heat.x + 0.75 * heat.width, heat.y + 0.75 * heat.height)
+  tab.finger_down(css(".results"), x - card.x, y - card.y)
+  tab.finger_up()
+  expect has_card(tab)
 }
 
 test "a demonstration earns nothing" {
