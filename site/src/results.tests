@@ -130,6 +130,56 @@ test "on a phone, one tap too many on the heat button doesn't dismiss the card" 
   expect has_card(tab)
 }
 
+type Presser = finger | mouse | key(Text)
+
+fn Presser.press(self, tab: BrowserTab, target: Str) {
+  match self {
+    :finger => tab.finger_down(target, 20.0, 15.0)
+    :mouse => {
+      tab.point_at(target, 20.0, 15.0)
+      tab.pointer_down()
+    }
+    :key(name) => tab.key_down(name)
+  }
+}
+
+fn Presser.release(self, tab: BrowserTab) {
+  match self {
+    :finger => tab.finger_up()
+    :mouse => tab.pointer_up()
+    :key(name) => tab.key_up(name)
+  }
+}
+
+// Any of the card's buttons may come up under the player's finger, in a window of some size.
+test "the card outlasts any pulse that begins in its first half second, and then takes a click" {
+  set_time_limit(120s)
+  presser = each(Presser.finger, Presser.mouse, Presser.key("space"), Presser.key("enter"))
+  tab = open_game()
+  shrink(tab)
+  tab.focus("Hold to heat")
+  land_last_speck(tab)
+  expect becomes_true(2s, () => has_card(tab))
+  for _ in 0..4 {
+    for label in tab.texts(css(".results button")) {
+      presser.press(tab, label)
+      presser.release(tab)
+      expect has_card(tab)
+    }
+
+    wait(125ms)
+  }
+
+  presser.press(tab, "Try again")
+  wait(1s)
+  presser.release(tab)
+  expect has_card(tab)
+
+  wait(500ms)
+  tab.click("Next hearth")
+  expect tab.is_visible("2. Heavy gold") and not has_card(tab)
+}
+
 test "a demonstration earns nothing" {
   set_time_limit(120s)
   tab = open_game()
