@@ -2,7 +2,10 @@
 import icons { Icon }
 import widgets/dialog
 import ./game
+import ./levels { Level }
 import ./score { Score, Star, allowed_slips }
+
+const reaction_time = 700ms
 
 table verdict(stars: Int) -> Str {
   0    => "Too many in the wrong dish"
@@ -26,6 +29,17 @@ fn advice() -> Str {
 }
 
 pub view Results() {
+  var shown_at = Clock.monotonic()
+  var pressed_after: Duration? = none
+
+  fn age() -> Duration { Clock.monotonic() - @shown_at }
+
+  // The card comes up by itself, perhaps under a finger that's still pulsing. So a press counts
+  // only if it began once the player could have seen the card. The keyboard's click_count is 0.
+  fn play(chosen: Level, click: PointerEvent) {
+    if click.click_count == 0 or (@pressed_after else age()) >= reaction_time { game.start(chosen) }
+  }
+
   <dialog.AlertDialog class="results" aria-labelledby="verdict" on.close={game.close_results()}>
     // The focus starts here, so that one pulse too many on Space doesn't press a button.
     <h2 id="verdict" tabindex="-1" autofocus>{verdict(game.stars)}</h2>
@@ -43,10 +57,10 @@ pub view Results() {
       }
     </ul>
     <p>{advice()}</p>
-    <footer class="row">
-      <button on.click={game.start(game.level)}>"Try again"</button>
+    <footer class="row" on.pointerdown={@pressed_after = age()}>
+      <button on.click={play(game.level, event)}>"Try again"</button>
       if game.stars > 0 and game.level.next() is some(next) {
-        <button class="primary" on.click={game.start(next)}>"Next hearth"</button>
+        <button class="primary" on.click={play(next, event)}>"Next hearth"</button>
       }
     </footer>
   </dialog.AlertDialog>
