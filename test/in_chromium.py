@@ -62,6 +62,9 @@ def serve(check, reports):
 def start_chromium(address, profile):
     program = os.getenv("CHROME") or os.getenv("CHROME_PATH") or shutil.which("chromium")
     flags = ["--headless", "--disable-background-networking", f"--user-data-dir={profile}"]
+
+    # A canvas that's read back may leave the GPU, which would change its pixels a little.
+    flags.append("--disable-gpu")
     if os.getenv("STET_NO_BROWSER_SANDBOX") == "1":
         flags.append("--no-sandbox")
     command = [program or "google-chrome", *flags, address]

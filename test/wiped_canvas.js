@@ -11,13 +11,24 @@ function wipe(canvas) {
   canvas.dispatchEvent(new Event("contextrestored"));
 }
 
+function isBlank(canvas) {
+  const pixels = canvas.getContext("2d").getImageData(0, 0, canvas.width, canvas.height);
+  return pixels.data.every(byte => byte === 0);
+}
+
+// While the toy is paused, every canvas has to come back exactly as it was, each time.
 export default async function () {
   while (!document.querySelector("#scene")) await frames(1);
+  const pause = new KeyboardEvent("keydown", { key: "p", bubbles: true });
+  document.querySelector("main").dispatchEvent(pause);
   await frames(5);
-  const backdrop = document.querySelector(".stage canvas");
-  const isPainted = () => backdrop.getContext("2d").getImageData(5, 5, 1, 1).data[3] === 255;
-  if (!isPainted()) throw Error("the fireplace was never painted");
-  wipe(backdrop);
-  await frames(5);
-  if (!isPainted()) throw Error("the fireplace didn't come back");
+  for (const [index, canvas] of document.querySelectorAll("canvas").entries()) {
+    if (isBlank(canvas)) throw Error(`canvas ${index} was never painted`);
+    const before = canvas.toDataURL();
+    for (const time of [1, 2]) {
+      wipe(canvas);
+      await frames(5);
+      if (canvas.toDataURL() !== before) throw Error(`canvas ${index} differs after wipe ${time}`);
+    }
+  }
 }
