@@ -9,6 +9,13 @@ import ./readings { coaching }
 
 fn keep_backdrop_sharp(canvas: HTMLCanvasElement) {
   pen = canvas.get_context("2d") else return
+
+  // A browser may wipe a canvas, as when its graphics driver restarts, and leaves the pen unscaled.
+  canvas.on_contextrestored(_ => {
+    _ = fit_to_screen(pen, scene_width, scene_height)
+    paint_fireplace(pen)
+  })
+
   loop {
     if fit_to_screen(pen, scene_width, scene_height) { paint_fireplace(pen) }
     _ = await Window.next_frame()
