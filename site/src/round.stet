@@ -1,7 +1,7 @@
 // One try at clearing a hearth.
 import ./crystal { Crystal }
 import ./score { Score }
-import ./world { Setup, World, is_lawful_tick, reversal_drops_load }
+import ./world { Setup, World, is_lawful_tick, lifts_within_reach, reversal_drops_load }
 
 // The history has the crystal's last six seconds, oldest first.
 pub const history_size = 360
@@ -31,6 +31,7 @@ pub fn Round.is_finished(self) -> Bool {
 pub fn Round.tick(edit self, is_heating: Bool) {
   claim is_lawful_tick(old @world, @world, is_heating)
   claim reversal_drops_load(old @world, @world)
+  claim lifts_within_reach(old @world, @world)
 
   // The first press begins a swing, and so does each later turn of the arm until the round is over.
   spec begun = if is_heating { max(old @swings, 1) } else { old @swings }

@@ -95,9 +95,21 @@ pub spec fn reversal_drops_load(before: World, after: World) -> Bool {
   not is_reversed or every speck in after.specks { speck.place is not :crystal }
 }
 
+// A pull that exceeds its weight lifts each speck that lies within reach of the crystal.
+pub spec fn lifts_within_reach(before: World, after: World) -> Bool {
+  after.specks.size == before.specks.size and every i in 0..after.specks.size {
+    speck = before.specks[i]
+    is_in_reach = (after.arm.tip() - speck.position).length() <= before.reach()
+    if speck.place is :hearth and is_in_reach and after.crystal.pull() > speck.weight {
+      after.specks[i].place is :air
+    }
+  }
+}
+
 pub fn World.tick(edit self, is_heating: Bool) {
   claim is_lawful_tick(old self, self, is_heating)
   claim reversal_drops_load(old self, self)
+  claim lifts_within_reach(old self, self)
 
   reach = @reach()
   @crystal.tick(is_heating)
