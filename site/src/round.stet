@@ -1,5 +1,5 @@
 // One try at clearing a hearth.
-import ./crystal { Crystal }
+import ./crystal { Crystal, room_temperature }
 import ./score { Score }
 import ./world { Setup, World, is_lawful_tick, lifts_within_reach, reversal_drops_load }
 
@@ -12,6 +12,13 @@ pub type Round {
   pub readonly swings: Size = 0,
   pub readonly history: List<Crystal> = List.filled(history_size, Crystal()),
 }
+  // No work is done before the swings are counted: the crystal is cold, and no speck has been
+  // lifted.
+  claim if @swings == 0 {
+    @world.crystal.temperature == room_temperature
+      and @world.crystal.charge == 0
+      and every speck in @world.specks { speck.place is :hearth }
+  }
 
 pub fn Round.new(setup: Setup) -> Round {
   claim identical(result.world.setup, setup)

@@ -2,7 +2,7 @@
 import math { tau }
 import random
 import ./arm { Arm }
-import ./crystal { Crystal, follows_button, follows_temperature }
+import ./crystal { Crystal, follows_button, follows_temperature, room_temperature }
 import ./hearth { Dish, Kind }
 import ./speck { Forces, Speck, is_among, is_lawful_move }
 import ./vector { Vector }
@@ -50,7 +50,7 @@ pub type World {
 pub fn World.new(setup: Setup) -> World {
   claim identical(result.setup, setup)
   claim every speck in result.specks { speck.place is :hearth and not speck.was_dropped }
-  claim result.crystal.charge == 0
+  claim result.crystal.charge == 0 and result.crystal.temperature == room_temperature
 
   var rng = random.new(1707), specks = List<Speck>()
   for at, heap in setup.heaps {
