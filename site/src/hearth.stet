@@ -33,5 +33,8 @@ pub fn Dish.catches(self, from: Vector, to: Vector) -> Bool {
   spec is_beside = to.x - @x < -@radius or to.x - @x > @radius
   claim if is_beside or from.y >= @rim_y() or to.y < @rim_y() { not result }
 
+  // And it takes everything else that crosses its rim.
+  claim if -@radius <= to.x - @x <= @radius and from.y < @rim_y() <= to.y { result }
+
   (to.x - @x).abs() <= @radius and from.y < @rim_y() <= to.y
 }
