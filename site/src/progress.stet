@@ -9,6 +9,9 @@ pub type StarCount = Int where 0 <= it <= 3
 
 // The browser may hand back anything, so a number that no round could earn counts as none.
 pub fn Progress.stars(self, level: Level) -> StarCount {
+  // A hearth has no stars but those that were saved for it.
+  claim result == 0 or @best.get(level.name) == result
+
   saved = @best.get(level.name) else return 0
   StarCount.of(saved) else 0
 }

@@ -196,6 +196,16 @@ test "the page opens at the first hearth if what was saved can't be read" {
   expect tab.is_visible("1. First ash") and stars_on_tabs(tab).sum() == 0
 }
 
+// Stars are saved under the names of Level's cases, and check doesn't notice if one is renamed.
+test "a save from an earlier visit keeps its stars on every hearth" {
+  tab = open_game()
+  save = `{"best":{"first_ash":3,"heavy_gold":2,"two_heaps":1,"light_touch":3,`
+    + `"winnowing":1,"two_stops":3,"quick_arm":2}}`
+  tab.store(:local, "progress", save)
+  tab.reload()
+  expect stars_on_tabs(tab) == [3, 2, 1, 3, 1, 3, 2] and tab.is_visible("1. First ash")
+}
+
 test "a saved number of stars that no round could earn counts as none" {
   tab = open_game()
   tab.store(:local, "progress", `{"best":{"first_ash":-1,"heavy_gold":99,"two_heaps":2}}`)
