@@ -61,10 +61,15 @@ def serve(check, reports):
 # It's found, and sandboxed or not, by the same settings as for Stet's page tests.
 def start_chromium(address, profile):
     program = os.getenv("CHROME") or os.getenv("CHROME_PATH") or shutil.which("chromium")
-    flags = ["--headless", "--disable-background-networking", f"--user-data-dir={profile}"]
-
-    # A canvas that's read back may leave the GPU, which would change its pixels a little.
-    flags.append("--disable-gpu")
+    flags = [
+        "--headless",
+        "--disable-background-networking",
+        f"--user-data-dir={profile}",
+        # A canvas that's read back may leave the GPU, which would change its pixels a little.
+        "--disable-gpu",
+        # A script's key presses don't count as the gesture that sound needs.
+        "--autoplay-policy=no-user-gesture-required",
+    ]
     if os.getenv("STET_NO_BROWSER_SANDBOX") == "1":
         flags.append("--no-sandbox")
     command = [program or "google-chrome", *flags, address]
