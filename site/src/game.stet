@@ -75,7 +75,7 @@ pub fn close_help() { @shows_help = false }
 pub fn toggle_pause() { @is_paused = not @is_paused }
 
 // A player who takes over starts afresh, and gets no credit for the demonstration's work. A
-// press during a pause only ends the pause.
+// press ends a pause, and if it's a demonstration that was paused, that carries on.
 pub fn press(holder: Holder) {
   if @is_demonstrating and not @is_paused { start(@level) }
   @is_paused = false
