@@ -16,7 +16,8 @@ pub fn Arm.phase(self) -> F64 { F64(@ticks % (2 * @swing_ticks)) / F64(@swing_ti
 pub fn Arm.is_turning(self) -> Bool { @ticks % @swing_ticks == 0 }
 
 // The angle from straight down, in radians. It's positive to the right.
-pub fn Arm.angle(self) -> F64 { -widest_angle * (pi * @phase()).cos() }
+pub fn Arm.angle(self) -> F64 { angle_at(@phase()) }
+pub fn angle_at(phase: F64) -> F64 { -widest_angle * (pi * phase).cos() }
 
 // The middle of the crystal's bare end, which is where specks are drawn to.
 pub fn Arm.tip(self) -> Vector {

@@ -1,4 +1,5 @@
 // The round that's being played, and the clock that drives it.
+import ./attempt { Attempt, Player }
 import ./crystal { ticks_per_second }
 import ./heater { Heater, Holder }
 import ./levels { Level }
@@ -11,48 +12,44 @@ const tick_ms = 1000.0 / F64(ticks_per_second)
 const longest_frame_ms = 125.0
 
 pub var level = saved.earned.opening_level()
-pub var round = Round(@level.design().setup)
-pub var is_demonstrating = false
+pub var attempt = Attempt(@level.design().setup, :person)
 pub var is_paused = false
 pub var shows_results = false
 pub var shows_help = false
 var button = Heater()
 
 pub live design = @level.design()
+pub live round = @attempt.round
+pub live is_watching = @attempt.player is not :person
 pub live is_running = not @is_paused and not @shows_help
 pub live has_dialog = @shows_results or @shows_help
 pub live score = @round.score()
 pub live stars = @score.stars(@design.par)
-
-pub live is_heating = if @is_demonstrating {
-  @design.routine.is_pressing(@round.world)
-} else {
-  @button.is_on()
-}
+pub live is_heating = @attempt.is_heating(@button.is_on())
 
 pub fn start(chosen: Level) {
   @level = chosen
-  @round = Round(chosen.design().setup)
+  begin(:person)
+}
+
+pub fn demonstrate() { begin(:demonstration(@design.routine)) }
+
+fn begin(player: Player) {
+  @attempt = Attempt(@design.setup, player)
   @button = Heater()
-  @is_demonstrating = false
   @is_paused = false
   @shows_results = false
 }
 
-pub fn demonstrate() {
-  start(@level)
-  @is_demonstrating = true
-}
-
 task end_demonstration {
-  run while @is_running and @is_demonstrating and @score.is_finished()
+  run while @is_running and @is_watching and @score.is_finished()
 
   await sleep(2s)
   start(@level)
 }
 
 task end_round {
-  run while not @is_demonstrating and @score.is_finished()
+  run while not @is_watching and @score.is_finished()
 
   saved.record(@level, @stars)
 
@@ -77,7 +74,7 @@ pub fn toggle_pause() { @is_paused = not @is_paused }
 // A player who takes over starts afresh, and gets no credit for the demonstration's work. A
 // press ends a pause, and if it's a demonstration that was paused, that carries on.
 pub fn press(holder: Holder) {
-  if @is_demonstrating and not @is_paused { start(@level) }
+  if @is_watching and not @is_paused { start(@level) }
   @is_paused = false
   @button.press(holder)
 }
@@ -115,6 +112,6 @@ task run_clock {
 }
 
 fn tick() {
-  @round.tick(@is_heating)
+  @attempt.tick(@button.is_on())
   @button.tick()
 }

@@ -1,3 +1,4 @@
+import math { pi }
 import test_tabs { BrowserTab, TestColor, css, open_tab, wait }
 import ./levels { Level }
 import ./round { Round }
@@ -28,6 +29,36 @@ pub fn choose_level(tab: BrowserTab, number: Int) {
   tab.click(css("[role=tab]:nth-child({number})"))
 }
 
+// Starting over once the clock is running puts the round's time in step with the test's.
+pub fn open_hearth(number: Int) -> BrowserTab {
+  tab = open_game()
+  choose_level(tab, number)
+  wait(250ms)
+  tab.press("r")
+  tab
+}
+
+// Follows the rightward arc and then the leftward, in a swing of 3.5 seconds. Each tenth of a
+// second gets a "#" if the color there passes the check.
+pub fn read_arcs(tab: BrowserTab, is_marked: fn(TestColor) -> Bool) -> (Text, Text) {
+  scale = tab.bounding_box(css("#scene")).width / 900.0
+  var trip = ""
+  for tenth in 0..70 {
+    radius = if tenth < 35 { 402.0 } else { 434.0 }
+    angle = -0.715 * (pi * (F64(tenth) + 0.5) / 35.0).cos()
+    (x, y) = (450.0 + radius * angle.sin(), 44.0 + radius * angle.cos())
+    trip.add(if is_marked(tab.color_at(css("#scene"), x * scale, y * scale)) { "#" } else { "." })
+  }
+
+  (trip[..35], trip[35..])
+}
+
+pub fn lit_arcs(tab: BrowserTab) -> (Text, Text) {
+  read_arcs(tab, color => color.r > 200 and 110 < color.g < 160 and color.b < 120)
+}
+
+pub const unlit = "..................................."
+
 // The specks on the hearth, in the air, on the crystal and in the dishes.
 pub fn places(tab: BrowserTab) -> List<Int> {
   tab.texts(css(".places dd")).filter_map(text => text.to_int())
@@ -46,13 +77,7 @@ pub fn stays_lit(tab: BrowserTab) -> Bool {
 pub data Twins { tab: BrowserTab, round: Round }
 
 pub fn open_twins(level: Level) -> Twins {
-  tab = open_game()
-  choose_level(tab, level.number())
-
-  // Starting over once the clock is running puts the two in step.
-  wait(250ms)
-  tab.press("r")
-  Twins { tab, round: Round(level.design().setup) }
+  Twins { tab: open_hearth(level.number()), round: Round(level.design().setup) }
 }
 
 // The time has to be a whole number of frames, which are 24 ticks each.

@@ -28,7 +28,8 @@ fn animate(canvas: HTMLCanvasElement) {
     _ = await Window.next_frame()
     is_calm = Window.matches_media("(prefers-reduced-motion: reduce)")
     seconds = F64(game.round.world.arm.ticks) / F64(ticks_per_second)
-    paint_scene(pen, game.round.world, game.is_heating, if is_calm { 0.0 } else { seconds })
+    marks = game.attempt.marks()
+    paint_scene(pen, game.round.world, marks, game.is_heating, if is_calm { 0.0 } else { seconds })
   }
 }
 
@@ -49,7 +50,7 @@ pub view HeatZone(children: view(), ...div) {
 
 fn caption() -> Str {
   if game.is_paused { return "Paused. Press to carry on." }
-  if game.is_demonstrating { return "Demonstration. Press to have a go yourself." }
+  if game.is_watching { return "Demonstration. Press to have a go yourself." }
   if game.score.is_finished() { return "Every speck is in a dish." }
   if not game.score.can_still_pass() {
     return "Too many are in the wrong dish for a star. Start over, or practice on."

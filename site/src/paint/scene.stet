@@ -1,7 +1,9 @@
 // Paints everything that moves, from back to front.
 import browser
+import ../routine { Press }
 import ../world { World }
 import ./air { paint_air }
+import ./arcs { paint_arcs }
 import ./pen { Pen, fit_to_screen }
 import ./pendulum { paint_pendulum }
 import ./specks { paint_speck }
@@ -11,13 +13,14 @@ pub const scene_width = 900.0
 pub const scene_height = 680.0
 
 // `seconds` drives only the decoration, such as the glitter's twinkle.
-pub fn paint_scene(pen: Pen, world: World, is_heating: Bool, seconds: F64) {
+pub fn paint_scene(pen: Pen, world: World, marks: [Press], is_heating: Bool, seconds: F64) {
   _ = fit_to_screen(pen, scene_width, scene_height)
   pen.clear_rect(0, 0, scene_width, scene_height)
   pen.translate(scene_width / 2.0, 0)
 
   specks = world.specks.sorted_by(speck => speck.spot.y)
   paint_air(pen, world.setup.draft, seconds)
+  paint_arcs(pen, marks)
   paint_basin(pen)
   for speck in specks {
     if speck.place is :hearth { paint_speck(pen, speck, seconds) }

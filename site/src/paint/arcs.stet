@@ -1,0 +1,65 @@
+// Paints an arc for each way that the arm swings, and the marks on them. The origin is the pivot.
+import browser
+import math { pi }
+import ../arm { angle_at, pivot, widest_angle }
+import ../routine { Press }
+import ./pen { Pen, fill_polygon, lines }
+
+// The heading is 1 to the right, and -1 to the left.
+table Way   | first_phase: F64 | radius: F64 | heading: F64 {
+  rightward | 0.0              | 402.0       | 1.0
+  leftward  | 1.0              | 434.0       | -1.0
+}
+
+const track_color = "#3a2e29"
+const arrow_color = "#a08a7a"
+const mark_color = "#ff8b42"
+
+pub fn paint_arcs(pen: Pen, marks: [Press]) {
+  pen.save()
+  pen.translate(pivot.x, pivot.y)
+  for way in Way.all {
+    paint_presses(pen, way, [Press { from: 0.0, to: 2.0 }], track_color, 12.0)
+    paint_arrows(pen, way)
+    paint_presses(pen, way, marks, mark_color, 12.0)
+  }
+
+  pen.restore()
+}
+
+// Paints the part of each press that goes this way. A press may run on into the next trip.
+fn paint_presses(pen: Pen, way: Way, presses: [Press], color: Str, width: F64) {
+  pen.stroke_style = color
+  pen.line_width = width
+  for press in presses {
+    for start in [way.first_phase, way.first_phase + 2.0] {
+      (from, to) = (max(press.from, start), min(press.to, start + 1.0))
+      if from >= to { continue }
+      (one_end, other_end) = (pi / 2.0 - angle_at(from), pi / 2.0 - angle_at(to))
+      pen.begin_path()
+      pen.arc(0, 0, way.radius, min(one_end, other_end), max(one_end, other_end))
+      pen.stroke()
+    }
+  }
+}
+
+// Chevrons run along the arc, and it ends in an arrowhead.
+fn paint_arrows(pen: Pen, way: Way) {
+  y = way.radius
+  step = widest_angle / 4.0
+  pen.save()
+  pen.scale(way.heading, 1)
+  pen.rotate(widest_angle)
+  pen.stroke_style = arrow_color
+  pen.line_width = 2.5
+  for _ in 0..7 {
+    pen.rotate(-step)
+    lines(pen, [(-3.0, y - 4.5), (3.0, y), (-3.0, y + 4.5)])
+    pen.stroke()
+  }
+
+  pen.rotate(-step)
+  pen.fill_style = arrow_color
+  fill_polygon(pen, [(0.0, y - 15.0), (28.0, y), (0.0, y + 15.0)])
+  pen.restore()
+}

@@ -1,0 +1,47 @@
+// When the heat was on in a round. That's all that it takes to play the round again.
+import ./arm { Arm }
+import ./routine { Press }
+
+// A run of ticks, counted from the start of the round. It leaves out `to`.
+pub data Span { from: Size, to: Size }
+
+pub type Recording { pub readonly spans: List<Span> = [] }
+  claim every span in @spans { span.from < span.to }
+  claim every later in 0..@spans.size {
+    every earlier in 0..later { @spans[earlier].to <= @spans[later].from }
+  }
+
+pub fn Recording.new() -> Recording { Recording {} }
+
+pub spec fn Recording.covers(self, tick: Int) -> Bool {
+  any span in @spans { span.from <= tick < span.to }
+}
+
+pub spec fn Recording.ends_by(self, tick: Int) -> Bool {
+  every span in @spans { span.to <= tick }
+}
+
+// Notes that the heat was on for this tick.
+pub fn Recording.add(edit self, tick: Size) {
+  proved require @ends_by(tick)
+  claim @ends_by(tick + 1)
+  claim every other: Int {
+    @covers(other) == (other == tick or (old self).covers(other))
+  }
+
+  if @spans.last()?.to == tick {
+    @spans[@spans.size - 1].to += 1
+  } else {
+    @spans.push(Span { from: tick, to: tick + 1 })
+  }
+}
+
+// Where the heat was on during the trip, there and back, that has brought the arm to where it is.
+pub fn Recording.marks(self, arm: Arm) -> List<Press> {
+  since = arm.ticks - 2 * arm.swing_ticks
+  @spans[@spans.partition_point(span => span.to <= since)..].map(span => {
+    start = max(span.from, since)
+    from = Arm { ..arm, ticks: start }.phase()
+    Press { from, to: from + F64(span.to - start) / F64(arm.swing_ticks) }
+  })
+}
