@@ -4,6 +4,7 @@ import ./crystal { ticks_per_second }
 import ./heater { Heater, Holder }
 import ./levels { Level }
 import ./round { Round }
+import ./routine { Press }
 import ./saved
 
 const tick_ms = 1000.0 / F64(ticks_per_second)
@@ -16,6 +17,7 @@ pub var attempt = Attempt(@level.design().setup, :person)
 pub var is_paused = false
 pub var shows_results = false
 pub var shows_help = false
+var shows_guide = false
 var button = Heater()
 
 pub live design = @level.design()
@@ -26,13 +28,18 @@ pub live has_dialog = @shows_results or @shows_help
 pub live score = @round.score()
 pub live stars = @score.stars(@design.par)
 pub live is_heating = @attempt.is_heating(@button.is_on())
+pub live guide: List<Press> = if @shows_guide { @design.routine.presses_for(@round.world) } else { [] }
 
 pub fn start(chosen: Level) {
+  if chosen != @level { @shows_guide = false }
   @level = chosen
   begin(:person)
 }
 
-pub fn demonstrate() { begin(:demonstration(@design.routine)) }
+pub fn demonstrate() {
+  @shows_guide = true
+  begin(:demonstration(@design.routine))
+}
 
 fn begin(player: Player) {
   @attempt = Attempt(@design.setup, player)

@@ -40,11 +40,11 @@ pub fn open_hearth(number: Int) -> BrowserTab {
 
 // Follows the rightward arc and then the leftward, in a swing of 3.5 seconds. Each tenth of a
 // second gets a "#" if the color there passes the check.
-pub fn read_arcs(tab: BrowserTab, is_marked: fn(TestColor) -> Bool) -> (Text, Text) {
+pub fn read_arcs(tab: BrowserTab, off_center: F64, is_marked: fn(TestColor) -> Bool) -> (Text, Text) {
   scale = tab.bounding_box(css("#scene")).width / 900.0
   var trip = ""
   for tenth in 0..70 {
-    radius = if tenth < 35 { 402.0 } else { 434.0 }
+    radius = off_center + if tenth < 35 { 402.0 } else { 434.0 }
     angle = -0.715 * (pi * (F64(tenth) + 0.5) / 35.0).cos()
     (x, y) = (450.0 + radius * angle.sin(), 44.0 + radius * angle.cos())
     trip.add(if is_marked(tab.color_at(css("#scene"), x * scale, y * scale)) { "#" } else { "." })
@@ -54,7 +54,7 @@ pub fn read_arcs(tab: BrowserTab, is_marked: fn(TestColor) -> Bool) -> (Text, Te
 }
 
 pub fn lit_arcs(tab: BrowserTab) -> (Text, Text) {
-  read_arcs(tab, color => color.r > 200 and 110 < color.g < 160 and color.b < 120)
+  read_arcs(tab, 0.0, color => color.r > 200 and 110 < color.g < 160 and color.b < 120)
 }
 
 pub const unlit = "..................................."

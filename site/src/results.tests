@@ -212,3 +212,12 @@ test "a saved number of stars that no round could earn counts as none" {
   tab.reload()
   expect tab.is_visible("1. First ash") and stars_on_tabs(tab) == [0, 0, 2, 0, 0, 0, 0]
 }
+
+test "the guide costs no stars" {
+  set_time_limit(120s)
+  tab = open_game()
+  tab.click("Show me")
+  tab.click("Start over")
+  sweep(tab, 3)
+  expect stars_on_tabs(tab)[0] == 3
+}

@@ -8,9 +8,12 @@ pub data Press { from: F64, to: F64 }
 // The presses repeat on each trip. A mixed heap can have other presses until its ash has gone.
 pub data Routine { presses: List<Press>, for_ash: List<Press> = [] }
 
-pub fn Routine.is_pressing(self, world: World) -> Bool {
+pub fn Routine.presses_for(self, world: World) -> [Press] {
   has_ash = world.specks.any(speck => speck.kind == :ash and speck.place is not :dish(_))
-  presses = if has_ash and not @for_ash.is_empty() { @for_ash } else { @presses }
+  if has_ash and not @for_ash.is_empty() { @for_ash } else { @presses }
+}
+
+pub fn Routine.is_pressing(self, world: World) -> Bool {
   phase = world.arm.phase()
-  presses.any(press => press.from <= phase < press.to or phase + 2.0 < press.to)
+  @presses_for(world).any(press => press.from <= phase < press.to or phase + 2.0 < press.to)
 }

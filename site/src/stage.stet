@@ -2,6 +2,7 @@
 import browser
 import ./crystal { ticks_per_second }
 import ./game
+import ./paint/arcs { Marks }
 import ./paint/fireplace { paint_fireplace }
 import ./paint/pen { fit_to_screen }
 import ./paint/scene { paint_scene, scene_height, scene_width }
@@ -28,7 +29,7 @@ fn animate(canvas: HTMLCanvasElement) {
     _ = await Window.next_frame()
     is_calm = Window.matches_media("(prefers-reduced-motion: reduce)")
     seconds = F64(game.round.world.arm.ticks) / F64(ticks_per_second)
-    marks = game.attempt.marks()
+    marks = Marks { heat: game.attempt.marks(), guide: game.guide }
     paint_scene(pen, game.round.world, marks, game.is_heating, if is_calm { 0.0 } else { seconds })
   }
 }

@@ -13,15 +13,22 @@ table Way   | first_phase: F64 | radius: F64 | heading: F64 {
 
 const track_color = "#3a2e29"
 const arrow_color = "#a08a7a"
-const mark_color = "#ff8b42"
+const heat_color = "#ff8b42"
+const guide_color = "#35c98e"
 
-pub fn paint_arcs(pen: Pen, marks: [Press]) {
+// Where the heat was on, and where the demonstration would press.
+pub data Marks { heat: List<Press>, guide: List<Press> }
+
+pub fn paint_arcs(pen: Pen, marks: Marks) {
   pen.save()
   pen.translate(pivot.x, pivot.y)
   for way in Way.all {
     paint_presses(pen, way, [Press { from: 0.0, to: 2.0 }], track_color, 12.0)
     paint_arrows(pen, way)
-    paint_presses(pen, way, marks, mark_color, 12.0)
+
+    // The guide is wider, so that it still shows on both sides of a press that follows it.
+    paint_presses(pen, way, marks.guide, guide_color, 26.0)
+    paint_presses(pen, way, marks.heat, heat_color, 12.0)
   }
 
   pen.restore()

@@ -1,9 +1,8 @@
 // Paints everything that moves, from back to front.
 import browser
-import ../routine { Press }
 import ../world { World }
 import ./air { paint_air }
-import ./arcs { paint_arcs }
+import ./arcs { Marks, paint_arcs }
 import ./pen { Pen, fit_to_screen }
 import ./pendulum { paint_pendulum }
 import ./specks { paint_speck }
@@ -13,7 +12,7 @@ pub const scene_width = 900.0
 pub const scene_height = 680.0
 
 // `seconds` drives only the decoration, such as the glitter's twinkle.
-pub fn paint_scene(pen: Pen, world: World, marks: [Press], is_heating: Bool, seconds: F64) {
+pub fn paint_scene(pen: Pen, world: World, marks: Marks, is_heating: Bool, seconds: F64) {
   _ = fit_to_screen(pen, scene_width, scene_height)
   pen.clear_rect(0, 0, scene_width, scene_height)
   pen.translate(scene_width / 2.0, 0)
