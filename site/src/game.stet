@@ -3,6 +3,7 @@ import ./attempt { Attempt, Player }
 import ./crystal { ticks_per_second }
 import ./heater { Heater, Holder }
 import ./levels { Level }
+import ./recording { Recording }
 import ./round { Round }
 import ./routine { Press }
 import ./saved
@@ -28,7 +29,12 @@ pub live has_dialog = @shows_results or @shows_help
 pub live score = @round.score()
 pub live stars = @score.stars(@design.par)
 pub live is_heating = @attempt.is_heating(@button.is_on())
-pub live guide: List<Press> = if @shows_guide { @design.routine.presses_for(@round.world) } else { [] }
+
+pub live guide: List<Press> = if @shows_guide {
+  @design.routine.presses_for(@round.world)
+} else {
+  []
+}
 
 pub fn start(chosen: Level) {
   if chosen != @level { @shows_guide = false }
@@ -41,6 +47,8 @@ pub fn demonstrate() {
   begin(:demonstration(@design.routine))
 }
 
+pub fn replay(recording: Recording) { begin(:replay(recording)) }
+
 fn begin(player: Player) {
   @attempt = Attempt(@design.setup, player)
   @button = Heater()
@@ -48,7 +56,7 @@ fn begin(player: Player) {
   @shows_results = false
 }
 
-task end_demonstration {
+task end_watching {
   run while @is_running and @is_watching and @score.is_finished()
 
   await sleep(2s)
@@ -78,8 +86,8 @@ pub fn close_help() { @shows_help = false }
 
 pub fn toggle_pause() { @is_paused = not @is_paused }
 
-// A player who takes over starts afresh, and gets no credit for the demonstration's work. A
-// press ends a pause, and if it's a demonstration that was paused, that carries on.
+// A player who takes over starts afresh, and gets no credit for what they were watching. A press
+// ends a pause, and if it's a demonstration or a replay that was paused, that carries on.
 pub fn press(holder: Holder) {
   if @is_watching and not @is_paused { start(@level) }
   @is_paused = false

@@ -1,6 +1,7 @@
-import test_tabs { css, wait }
+import test_tabs { BrowserTab, becomes_true, css, wait }
 import ./helpers {
-  choose_level, hold_space, open_game, open_twins, places, score_line, shrink, stays_lit,
+  choose_level, has_card, hold_space, open_game, open_hearth, open_twins, places, scene_color,
+  score_line, shrink, stars_on_tabs, stays_lit, sweep,
 }
 
 with test_tabs
@@ -109,4 +110,65 @@ test "the page keeps in step with the rules through a long, clumsy round" {
 
   last = twins.round.score()
   expect last.swings == 31 and last.sorted > 0 and last.strays > 0 and last.dropped > 0
+}
+
+fn is_lit(tab: BrowserTab) -> Bool { tab.count(css("#heat.lit")) == 1 }
+fn is_replay(tab: BrowserTab) -> Bool { tab.texts(css(".caption")).join("").starts_with("Replay") }
+
+test "a replay begins with the swing that had the first press, earns nothing and has no card" {
+  set_time_limit(120s)
+  tab = open_hearth(1)
+  shrink(tab)
+  wait(73500ms)
+  sweep(tab, 2)
+  wait(2s)
+  figures = score_line(tab)
+  tab.store(:local, "progress", none)
+  tab.click("Watch")
+  wait(100ms)
+  expect is_replay(tab) and scene_color(tab, 321.0, 414.0).a == 255
+  wait(800ms)
+  expect not is_lit(tab) and places(tab) == [120, 0, 0, 0]
+  wait(100ms)
+  expect is_lit(tab)
+  wait(6s)
+  expect places(tab) == [17, 6, 27, 70]
+  expect becomes_true(7s, () => places(tab)[3] == 120)
+  expect score_line(tab) == figures and figures == ["120 / 120", "0", "2", "4 / par 6"]
+  wait(3s)
+  expect places(tab) == [120, 0, 0, 0] and not is_replay(tab)
+  expect not has_card(tab) and stars_on_tabs(tab).sum() == 0
+}
+
+test "a replay ends on the same figures at another frame rate" {
+  set_time_limit(120s)
+  tab = open_hearth(1)
+  shrink(tab)
+  sweep(tab, 3)
+  tab.set_frame_rate(each(7, 53))
+  tab.click("Watch")
+  var last = score_line(tab)
+  for _ in 0..30 {
+    if is_replay(tab) { last = score_line(tab) }
+    wait(1s)
+  }
+
+  expect last == ["120 / 120", "0", "5", "6 / par 6"] and not is_replay(tab)
+}
+
+test "a press carries on with a replay that was paused, and takes over from one that wasn't" {
+  set_time_limit(120s)
+  tab = open_hearth(1)
+  shrink(tab)
+  sweep(tab, 3)
+  tab.click("Watch")
+  wait(7s)
+  tab.press("p")
+  wait(1s)
+  expect is_replay(tab) and places(tab) == [30, 5, 31, 54]
+  tab.key_down("space")
+  expect not stays_lit(tab) and is_replay(tab) and tab.is_visible("Pause")
+  tab.key_up("space")
+  tab.key_down("space")
+  expect stays_lit(tab) and not is_replay(tab) and places(tab) == [120, 0, 0, 0]
 }

@@ -73,6 +73,21 @@ pub fn stays_lit(tab: BrowserTab) -> Bool {
   tab.count(css("#heat.lit")) == 1
 }
 
+// Carries a load to the right on each trip, which takes seven seconds.
+pub fn sweep(tab: BrowserTab, trips: Int) {
+  for _ in 0..trips {
+    wait(1s)
+    hold_space(tab, 1500ms)
+    wait(4500ms)
+  }
+}
+
+pub fn stars_on_tabs(tab: BrowserTab) -> List<Int> {
+  List.filled_by(7, i => tab.count(css("[role=tab]:nth-child({i + 1}) .earned")))
+}
+
+pub fn has_card(tab: BrowserTab) -> Bool { tab.count(css(".results")) == 1 }
+
 // The page, beside a Round that gets the same presses and so says what the page should show.
 pub data Twins { tab: BrowserTab, round: Round }
 

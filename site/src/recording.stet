@@ -21,6 +21,23 @@ pub spec fn Recording.ends_by(self, tick: Int) -> Bool {
   every span in @spans { span.to <= tick }
 }
 
+pub fn Recording.is_on(self, tick: Int) -> Bool {
+  claim result == @covers(tick)
+
+  next = @spans.get(@spans.partition_point(span => span.to <= tick)) else return false
+  next.from <= tick
+}
+
+// The start of the swing that had the first press.
+pub fn Recording.start(self, swing_ticks: Int) -> Size {
+  require swing_ticks > 0
+  claim result % swing_ticks == 0 and every tick in 0..result { not @covers(tick) }
+  claim if @spans.first() is some(first) { first.from < result + swing_ticks }
+
+  first = @spans.first() else return 0
+  first.from / swing_ticks * swing_ticks
+}
+
 // Notes that the heat was on for this tick.
 pub fn Recording.add(edit self, tick: Size) {
   proved require @ends_by(tick)

@@ -2,7 +2,6 @@
 import icons { Icon }
 import widgets/dialog
 import ./game
-import ./levels { Level }
 import ./score { Score, Star, allowed_slips }
 
 const reaction_time = 700ms
@@ -36,8 +35,8 @@ pub view Results() {
 
   // The card comes up by itself, perhaps under a finger that's still pulsing. So a press counts
   // only if it began once the player could have seen the card. The keyboard's click_count is 0.
-  fn play(chosen: Level, click: PointerEvent) {
-    if click.click_count == 0 or (@pressed_after else age()) >= reaction_time { game.start(chosen) }
+  fn is_meant(click: PointerEvent) -> Bool {
+    click.click_count == 0 or (@pressed_after else age()) >= reaction_time
   }
 
   <dialog.AlertDialog class="results" aria-labelledby="verdict" on.close={game.close_results()}>
@@ -58,9 +57,16 @@ pub view Results() {
     </ul>
     <p>{advice()}</p>
     <footer class="row" on.pointerdown={@pressed_after = age()}>
-      <button on.click={play(game.level, event)}>"Try again"</button>
+      <button on.click={if is_meant(event) { game.replay(game.attempt.recording) }}>
+        "Watch"
+      </button>
+      <button on.click={if is_meant(event) { game.start(game.level) }}>
+        "Try again"
+      </button>
       if game.stars > 0 and game.level.next() is some(next) {
-        <button class="primary" on.click={play(next, event)}>"Next hearth"</button>
+        <button class="primary" on.click={if is_meant(event) { game.start(next) }}>
+          "Next hearth"
+        </button>
       }
     </footer>
   </dialog.AlertDialog>

@@ -1,20 +1,10 @@
 import test_tabs { BrowserTab, becomes_true, css, wait }
-import ./helpers { choose_level, hold_space, open_game, places, score_line, shrink, stays_lit }
+import ./helpers {
+  choose_level, has_card, hold_space, open_game, places, score_line, shrink, stars_on_tabs,
+  stays_lit, sweep,
+}
 
 with test_tabs
-
-// Carries a load to the right on each trip, which takes seven seconds.
-fn sweep(tab: BrowserTab, trips: Int) {
-  for _ in 0..trips {
-    wait(1s)
-    hold_space(tab, 1500ms)
-    wait(4500ms)
-  }
-}
-
-fn stars_on_tabs(tab: BrowserTab) -> List<Int> {
-  List.filled_by(7, i => tab.count(css("[role=tab]:nth-child({i + 1}) .earned")))
-}
 
 test "a swept hearth earns its stars, which outlast a reload" {
   set_time_limit(120s)
@@ -101,7 +91,7 @@ test "everything in one dish is a fail, and a late pulse doesn't dismiss the car
   sweep(tab, 4)
   tab.press("space")
   expect tab.is_visible("Too many in the wrong dish")
-  expect tab.texts(css(".results button")) == ["Try again"]
+  expect tab.texts(css(".results button")) == ["Watch", "Try again"]
   tab.click("Try again")
   expect places(tab) == [100, 0, 0, 0] and stars_on_tabs(tab).sum() == 0
 }
@@ -113,8 +103,6 @@ fn land_last_speck(tab: BrowserTab) {
   hold_space(tab, 1500ms)
   expect becomes_true(5s, () => places(tab)[3] == 120)
 }
-
-fn has_card(tab: BrowserTab) -> Bool { tab.count(css(".results")) == 1 }
 
 test "on a phone, one tap too many on the heat button doesn't dismiss the card" {
   set_time_limit(120s)

@@ -20,13 +20,16 @@ pub type Round {
       and every speck in @world.specks { speck.place is :hearth }
   }
 
-pub fn Round.new(setup: Setup) -> Round {
-  claim identical(result.world.setup, setup)
+// Only the arm moves before the first press, so a round can begin with some ticks already gone.
+pub fn Round.new(setup: Setup, ticks: Size = 0) -> Round {
+  claim identical(result.world.setup, setup) and result.ticks() == ticks
   claim every speck in result.world.specks { speck.place is :hearth and not speck.was_dropped }
   claim result.world.crystal.charge == 0 and result.swings == 0
 
-  Round { world: World(setup) }
+  Round { world: World(setup, ticks: ticks) }
 }
+
+pub fn Round.ticks(self) -> Int { @world.arm.ticks }
 
 pub fn Round.is_finished(self) -> Bool {
   claim result == every speck in @world.specks { speck.place is :dish(_) }

@@ -50,6 +50,11 @@ pub view HeatZone(children: view(), ...div) {
 }
 
 fn caption() -> Str {
+  if game.attempt.player is :replay(_) {
+    if game.is_paused { return "Replay paused. Press to carry on." }
+    return "Replay. Press to have a go yourself."
+  }
+
   if game.is_paused { return "Paused. Press to carry on." }
   if game.is_watching { return "Demonstration. Press to have a go yourself." }
   if game.score.is_finished() { return "Every speck is in a dish." }

@@ -47,8 +47,8 @@ pub type World {
   }
 
 // The same setup always gives the same heaps, so one try can be compared with another.
-pub fn World.new(setup: Setup) -> World {
-  claim identical(result.setup, setup)
+pub fn World.new(setup: Setup, ticks: Size = 0) -> World {
+  claim identical(result.setup, setup) and result.arm.ticks == ticks
   claim every speck in result.specks { speck.place is :hearth and not speck.was_dropped }
   claim result.crystal.charge == 0 and result.crystal.temperature == room_temperature
 
@@ -64,7 +64,7 @@ pub fn World.new(setup: Setup) -> World {
     }
   }
 
-  World { setup, arm: Arm { swing_ticks: setup.swing_ticks }, crystal: Crystal(), specks }
+  World { setup, arm: Arm { swing_ticks: setup.swing_ticks, ticks }, crystal: Crystal(), specks }
 }
 
 fn scatter(heap: Heap, edit rng: random.Rng) -> Speck {
