@@ -58,6 +58,8 @@ hgroup p { margin: 0; font: italic 1rem var(--font-heading) }
 [role=tab][aria-selected=true] { border-color: #f08a3c; background: #3a1f10; box-shadow: none }
 
 .brief p { margin: 0.3rem 0 0.7rem; color: #d5c7b8; font-size: 0.95rem }
+.best { justify-content: space-between; margin-bottom: 0.4rem }
+.best strong, .results .new-best { color: #ffcc40; font-weight: 600 }
 
 .stage {
   position: relative;

@@ -77,6 +77,16 @@ view Brief() {
   <section class="brief">
     <h2>"{game.level.number()}. {game.design.title}"</h2>
     <p>{game.design.hint}</p>
+    if game.best_round is some(best) {
+      <div class="row best">
+        <strong>
+          "Best: {best.swings.with_noun("swing", "swings")}, {best.slips.with_noun("slip", "slips")}"
+        </strong>
+        <button class="small" on.click={game.replay(best.recording)}>
+          <Icon name={icons.trophy}/>"Watch best"
+        </button>
+      </div>
+    }
     <div class="row">
       <button class="small" on.click={game.start(game.level)}>
         <Icon name={icons.rotate_ccw}/>"Start over"

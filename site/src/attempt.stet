@@ -33,3 +33,7 @@ pub fn Attempt.tick(edit self, is_button_on: Bool) {
 }
 
 pub fn Attempt.marks(self) -> List<Press> { @recording.marks(@round.world.arm) }
+
+pub fn Attempt.stars(self, par: Int) -> Int {
+  if @player is :person { @round.score().stars(par) } else { 0 }
+}

@@ -1,5 +1,6 @@
 // The round that's being played, and the clock that drives it.
 import ./attempt { Attempt, Player }
+import ./best { Best, checked }
 import ./crystal { ticks_per_second }
 import ./heater { Heater, Holder }
 import ./levels { Level }
@@ -16,6 +17,7 @@ const longest_frame_ms = 125.0
 pub var level = saved.earned.opening_level()
 pub var attempt = Attempt(@level.design().setup, :person)
 pub var is_paused = false
+pub var is_new_best = false
 pub var shows_results = false
 pub var shows_help = false
 var shows_guide = false
@@ -27,8 +29,10 @@ pub live is_watching = @attempt.player is not :person
 pub live is_running = not @is_paused and not @shows_help
 pub live has_dialog = @shows_results or @shows_help
 pub live score = @round.score()
-pub live stars = @score.stars(@design.par)
+pub live stars = @attempt.stars(@design.par)
 pub live is_heating = @attempt.is_heating(@button.is_on())
+
+pub live best_round = checked(saved.best_of(@level), @design)
 
 pub live guide: List<Press> = if @shows_guide {
   @design.routine.presses_for(@round.world)
@@ -67,6 +71,8 @@ task end_round {
   run while not @is_watching and @score.is_finished()
 
   saved.record(@level, @stars)
+  challenger = Best.set_by(@attempt, @design.par)
+  @is_new_best = challenger is some(played) and saved.challenge(@level, played)
 
   // This gives the last specks time to settle before the card covers them.
   await sleep(900ms)

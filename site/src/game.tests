@@ -1,7 +1,7 @@
 import test_tabs { BrowserTab, becomes_true, css, wait }
 import ./helpers {
-  choose_level, has_card, hold_space, open_game, open_hearth, open_twins, places, scene_color,
-  score_line, shrink, stars_on_tabs, stays_lit, sweep,
+  choose_level, has_card, hold_space, is_lit, open_game, open_hearth, open_twins, places,
+  scene_color, score_line, shrink, stars_on_tabs, stays_lit, sweep,
 }
 
 with test_tabs
@@ -112,7 +112,6 @@ test "the page keeps in step with the rules through a long, clumsy round" {
   expect last.swings == 31 and last.sorted > 0 and last.strays > 0 and last.dropped > 0
 }
 
-fn is_lit(tab: BrowserTab) -> Bool { tab.count(css("#heat.lit")) == 1 }
 fn is_replay(tab: BrowserTab) -> Bool { tab.texts(css(".caption")).join("").starts_with("Replay") }
 
 test "a replay begins with the swing that had the first press, earns nothing and has no card" {

@@ -40,7 +40,11 @@ pub fn open_hearth(number: Int) -> BrowserTab {
 
 // Follows the rightward arc and then the leftward, in a swing of 3.5 seconds. Each tenth of a
 // second gets a "#" if the color there passes the check.
-pub fn read_arcs(tab: BrowserTab, off_center: F64, is_marked: fn(TestColor) -> Bool) -> (Text, Text) {
+pub fn read_arcs(
+  tab: BrowserTab,
+  off_center: F64,
+  is_marked: fn(TestColor) -> Bool,
+) -> (Text, Text) {
   scale = tab.bounding_box(css("#scene")).width / 900.0
   var trip = ""
   for tenth in 0..70 {
@@ -67,18 +71,22 @@ pub fn places(tab: BrowserTab) -> List<Int> {
 // The figures for sorted, wrong dish, dropped and swings.
 pub fn score_line(tab: BrowserTab) -> List<Text> { tab.texts(css(".score dd")) }
 
+pub fn best_line(tab: BrowserTab) -> Text { tab.texts(css(".best strong")).join("") }
+
+pub fn is_lit(tab: BrowserTab) -> Bool { tab.count(css("#heat.lit")) == 1 }
+
 // Whether the heat is on, once the shortest press has had time to end.
 pub fn stays_lit(tab: BrowserTab) -> Bool {
   wait(300ms)
-  tab.count(css("#heat.lit")) == 1
+  is_lit(tab)
 }
 
 // Carries a load to the right on each trip, which takes seven seconds.
-pub fn sweep(tab: BrowserTab, trips: Int) {
+pub fn sweep(tab: BrowserTab, trips: Int, press: Duration = 1500ms) {
   for _ in 0..trips {
     wait(1s)
-    hold_space(tab, 1500ms)
-    wait(4500ms)
+    hold_space(tab, press)
+    wait(6s - press)
   }
 }
 

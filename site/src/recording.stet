@@ -1,15 +1,17 @@
 // When the heat was on in a round. That's all that it takes to play the round again.
+import json { Json }
 import ./arm { Arm }
 import ./routine { Press }
 
 // A run of ticks, counted from the start of the round. It leaves out `to`.
 pub data Span { from: Size, to: Size }
+pub Span is Json
 
 pub type Recording { pub readonly spans: List<Span> = [] }
   claim every span in @spans { span.from < span.to }
-  claim every later in 0..@spans.size {
-    every earlier in 0..later { @spans[earlier].to <= @spans[later].from }
-  }
+  claim every i in 1..@spans.size { @spans[i - 1].to <= @spans[i].from }
+
+pub Recording is Json
 
 pub fn Recording.new() -> Recording { Recording {} }
 

@@ -42,6 +42,7 @@ pub view Results() {
   <dialog.AlertDialog class="results" aria-labelledby="verdict" on.close={game.close_results()}>
     // The focus starts here, so that one pulse too many on Space doesn't press a button.
     <h2 id="verdict" tabindex="-1" autofocus>{verdict(game.stars)}</h2>
+    if game.is_new_best { <p class="new-best">"New best"</p> }
     <ul>
       for star in Star.all {
         is_earned = game.score.earns(star, game.design.par)

@@ -1,0 +1,53 @@
+import ./levels { Level }
+
+// Plays a round to its end, with the heat on between these ticks of each trip.
+fn sweep(design: Design, from: Int, to: Int) -> Best {
+  var attempt = Attempt(design.setup, :person)
+  while not attempt.round.is_finished() { attempt.tick(from <= attempt.round.ticks() % 1680 < to) }
+  Best.set_by(attempt, design.par) else panic("the sweep should earn a star")
+}
+
+test "a best gives way to more stars, then fewer swings, then fewer slips, and not to a tie" {
+  design = Level.first_ash.design()
+  held = sweep(design, 240, 600)
+  expect (held.stars, held.swings, held.slips) == (3, 6, 5)
+  for (stars, swings, slips, wins) in [
+    (2, 1, 0, false), (3, 7, 0, false), (3, 6, 6, false), (3, 6, 5, false), (3, 6, 4, true),
+    (3, 5, 8, true),
+  ] {
+    challenger = Best { stars, swings, slips, recording: Recording() }
+    var saved: Best? = copy held
+    expect keep_better(edit saved, challenger, design) == wins
+    expect saved == if wins { challenger } else { held }
+  }
+}
+
+test "a best reads back on its own hearth, and on no other" {
+  best = sweep(Level.first_ash.design(), 240, 600)
+  saved = json.try_decode<Best>(json.encode(best))
+  level = each(Level.all)
+  expect checked(saved, level.design()) == if level == :first_ash { some(best) } else { none }
+}
+
+test "a damaged best counts as none, and any round replaces it" {
+  design = Level.first_ash.design()
+  best = sweep(design, 240, 600)
+  (sound, damaged) = each(
+    (`"stars":3`, `"stars":4`),
+    (`"stars":3`, `"stars":2`),
+    (`"swings":6`, `"swings":0`),
+    (`"swings":6`, `"swings":5`),
+    (`"swings":6`, `"swings":999999999`),
+    (`"slips":5`, `"slips":-1`),
+    (`"from":240`, `"from":-240`),
+    (`"from":240`, `"from":700`),
+    (`"to":600`, `"to":300`),
+    (`"to":600`, `"to":2000`),
+    (`"to":3960`, `"to":72057594037927936`),
+    (`"spans"`, `"soot"`),
+  )
+
+  var saved = json.try_decode<Best>(json.encode(best).replace(sound, damaged))
+  expect checked(saved, design) is none
+  expect keep_better(edit saved, best, design) and saved == best
+}
