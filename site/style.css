@@ -102,6 +102,18 @@ hgroup p { margin: 0; font: italic 1rem var(--font-heading) }
 
 .caption:empty { opacity: 0 }
 
+.practice {
+  position: absolute;
+  inset: 0.4rem auto auto 0.5rem;
+  margin: 0;
+  padding: 0.2em 0.8em;
+  border-radius: 1em;
+  background: #f6e3c5;
+  color: #3a1403;
+  font: bold 0.95rem / 1.25 var(--font-heading);
+  pointer-events: none;
+}
+
 #chart {
   display: block;
   width: 100%;

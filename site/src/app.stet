@@ -91,6 +91,14 @@ view Brief() {
       <button class="small" on.click={game.start(game.level)}>
         <Icon name={icons.rotate_ccw}/>"Start over"
       </button>
+      // With `disabled`, it would lose the focus once there's no further to go.
+      <button
+        class="small"
+        aria-disabled={not game.attempt.can_go_back()}
+        on.click={game.go_back()}
+      >
+        <Icon name={icons.rewind}/>"Go back"
+      </button>
       <button class="small" on.click={game.demonstrate()}><Icon name={icons.eye}/>"Show me"</button>
       <button class="small" on.click={game.toggle_pause()}>
         if game.is_paused {

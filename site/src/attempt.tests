@@ -27,3 +27,50 @@ test "a replay is the same as its round at every tick, whatever the button does"
     replay.tick(round.ticks() % 7 == 0)
   }
 }
+
+type Step = heat(u8) | cool(u8) | back
+type Steps = List<Step> where it.size <= 40
+
+// The model is a plain list of each tick's heat, which is played from the very start.
+fn follow(setup: Setup, steps: [Step]) -> Attempt {
+  var attempt = Attempt(setup, :person), heats = List<Bool>(), is_practice = false
+  for step in steps {
+    match step {
+      :heat(ticks) | :cool(ticks) => for _ in 0..ticks {
+        attempt.tick(step is :heat(_))
+        heats.push(step is :heat(_))
+      }
+      :back => {
+        expect attempt.can_go_back() == (heats.has(true) and not attempt.round.is_finished())
+        if not attempt.can_go_back() { continue }
+        attempt.go_back()
+        first_swing = (heats.find(true) else panic("there was a press")) / 150
+        swing = max(heats.size / 150 - 1, first_swing)
+        heats.truncate(150 * swing)
+        is_practice = swing > first_swing
+      }
+    }
+
+    var straight = Attempt(setup, :person)
+    for is_on in heats { straight.tick(is_on) }
+    expect attempt.round == straight.round and attempt.recording == straight.recording
+    expect attempt.is_practice == is_practice
+  }
+
+  attempt
+}
+
+test "going back leaves the round that the remaining presses give" (level: Level, steps: Steps) {
+  _ = follow(small_setup(level), steps)
+}
+
+test "it does so at every swing of a long round, back to a fresh one that can be played again" {
+  var steps: List<Step> = [:cool(250), :cool(250)]
+  for _ in 0..2 {
+    for _ in 0..12 { steps.extend([Step.cool(233), :heat(20)]) }
+    steps.grow_by(22, :back)
+  }
+
+  last = follow(small_setup(:heavy_gold), steps)
+  expect last.round.ticks() == 750 and last.round.swings == 0 and not last.is_practice
+}

@@ -60,6 +60,13 @@ fn begin(player: Player) {
   @shows_results = false
 }
 
+pub fn go_back() {
+  if not @attempt.can_go_back() { return }
+  @attempt.go_back()
+  @button = Heater()
+  @is_paused = true
+}
+
 task end_watching {
   run while @is_running and @is_watching and @score.is_finished()
 

@@ -1,7 +1,7 @@
 import test_tabs { BrowserTab, becomes_true, css, wait }
 import ./helpers {
-  choose_level, has_card, hold_space, is_lit, open_game, open_hearth, open_twins, places,
-  scene_color, score_line, shrink, stars_on_tabs, stays_lit, sweep,
+  best_line, choose_level, has_card, hold_space, is_lit, lit_arcs, open_game, open_hearth,
+  open_twins, places, scene_color, score_line, shrink, stars_on_tabs, stays_lit, sweep, unlit,
 }
 
 with test_tabs
@@ -170,4 +170,101 @@ test "a press carries on with a replay that was paused, and takes over from one 
   tab.key_up("space")
   tab.key_down("space")
   expect stays_lit(tab) and not is_replay(tab) and places(tab) == [120, 0, 0, 0]
+}
+
+fn is_practice(tab: BrowserTab) -> Bool { tab.has_text(css(".stage"), "Practice") }
+
+// The heat, the charge, and the figures for dropped and swings.
+fn figures_of(tab: BrowserTab) -> List<Text> {
+  tab.texts(css(".instruments dd"))[..2] + score_line(tab)[2..]
+}
+
+test "going back returns a swing at a time, and makes the round practice" {
+  set_time_limit(120s)
+  tab = open_hearth(1)
+  shrink(tab)
+  sweep(tab, 1)
+  wait(1s)
+  hold_space(tab, 1500ms)
+  wait(2500ms)
+  expect score_line(tab)[2] == "5" and not is_practice(tab)
+
+  tab.click("Go back")
+  wait(1s)
+  expect tab.is_visible("Resume") and is_practice(tab) and places(tab) == [30, 5, 31, 54]
+  expect figures_of(tab) == ["32 °C", "−19", "0", "3 / par 6"]
+  tab.press("b")
+  expect places(tab) == [66, 54, 0, 0] and figures_of(tab) == ["58 °C", "−10", "0", "2 / par 6"]
+
+  tab.click("Resume")
+  wait(3500ms)
+  sweep(tab, 2)
+  expect score_line(tab) == ["120 / 120", "0", "5", "6 / par 6"]
+  expect tab.texts(css(".results h2")) == ["Practice"] and tab.is_visible("6 swings. Par is 6.")
+  expect tab.count(css(".results .earned")) == 0 and not tab.is_visible("New best")
+  expect stars_on_tabs(tab).sum() == 0 and best_line(tab) == ""
+
+  tab.click("Watch")
+  wait(7s)
+  expect places(tab) == [30, 5, 31, 54]
+  expect becomes_true(14s, () => places(tab)[3] == 120)
+  expect score_line(tab) == ["120 / 120", "0", "5", "6 / par 6"]
+  wait(3s)
+  expect stars_on_tabs(tab).sum() == 0 and best_line(tab) == "" and not is_practice(tab)
+}
+
+test "going back to the swing of the first press gives a fresh round that counts" {
+  set_time_limit(120s)
+  tab = open_hearth(1)
+  shrink(tab)
+  wait(1s)
+  hold_space(tab, 300ms)
+  wait(3700ms)
+  expect score_line(tab)[2] == "35"
+  tab.press("b")
+  expect places(tab) == [120, 0, 0, 0] and score_line(tab)[2..] == ["0", "0 / par 6"]
+  expect not is_practice(tab)
+  fresh = tab.screen()
+  tab.press("b")
+  expect tab.screen() == fresh
+
+  tab.click("Resume")
+  sweep(tab, 3)
+  expect stars_on_tabs(tab)[0] == 3 and best_line(tab) == "Best: 6 swings, 5 slips"
+}
+
+test "going back restores the marks, and lets go of the button" {
+  set_time_limit(120s)
+  tab = open_hearth(1)
+  sweep(tab, 1)
+  wait(2s)
+  tab.key_down("space")
+  wait(2s)
+  tab.press("b")
+  expect not stays_lit(tab) and lit_arcs(tab) == ("..........###############..........", unlit)
+}
+
+fn ignores_going_back(tab: BrowserTab) -> Bool {
+  before = tab.screen()
+  tab.press("b")
+  tab.screen() == before and tab.is_disabled("Go back")
+}
+
+test "going back does nothing before the first press, after the last speck, or while watching" {
+  set_time_limit(120s)
+  tab = open_hearth(1)
+  shrink(tab)
+  wait(3500ms)
+  expect ignores_going_back(tab)
+  sweep(tab, 1)
+  wait(1s)
+  hold_space(tab, 1500ms)
+  expect becomes_true(5s, () => places(tab)[3] == 120)
+  expect ignores_going_back(tab) and not has_card(tab)
+  wait(2s)
+  for button in ["Watch", "Show me"] {
+    tab.click(button)
+    wait(5s)
+    expect ignores_going_back(tab)
+  }
 }

@@ -3,10 +3,11 @@ import widgets/shortcuts { Command, Listener }
 import ./game
 import ./sound
 
-pub type Action = start_over | demonstrate | pause | mute | help
+pub type Action = start_over | go_back | demonstrate | pause | mute | help
 
 pub const commands: List<Command<Action>> = [
   Command { id: :start_over, label: "Start over", keys: "r" },
+  Command { id: :go_back, label: "Go back", keys: "b" },
   Command { id: :demonstrate, label: "Show me", keys: "s" },
   Command { id: :pause, label: "Pause or resume", keys: "p" },
   Command { id: :mute, label: "Sound on or off", keys: "m" },
@@ -18,6 +19,7 @@ var listener = Listener()
 fn run(chosen: Action) {
   match chosen {
     :start_over => game.start(game.level)
+    :go_back => game.go_back()
     :demonstrate => game.demonstrate()
     :pause => game.toggle_pause()
     :mute => sound.toggle()

@@ -55,6 +55,17 @@ pub fn Recording.add(edit self, tick: Size) {
   }
 }
 
+// Forgets this tick and all that came after it.
+pub fn Recording.forget_from(edit self, tick: Size) {
+  claim @ends_by(tick)
+  claim every other: Int {
+    @covers(other) == (other < tick and (old self).covers(other))
+  }
+
+  @spans =
+    @spans.filter(span => span.from < tick).map(span => Span { ..span, to: min(span.to, tick) })
+}
+
 // Where the heat was on during the trip, there and back, that has brought the arm to where it is.
 pub fn Recording.marks(self, arm: Arm) -> List<Press> {
   since = arm.ticks - 2 * arm.swing_ticks

@@ -22,6 +22,10 @@ fn explain(star: Star, outcome: Score, par: Int) -> Text {
 }
 
 fn advice() -> Str {
+  if game.attempt.is_practice {
+    return "You went back, so this round earns no stars and no best."
+  }
+
   if game.stars == 0 { return "Try “Show me” to see one way of doing it." }
   if game.level.next() is none { return "That was the last hearth. Thank you for sweeping." }
   ""
@@ -41,11 +45,13 @@ pub view Results() {
 
   <dialog.AlertDialog class="results" aria-labelledby="verdict" on.close={game.close_results()}>
     // The focus starts here, so that one pulse too many on Space doesn't press a button.
-    <h2 id="verdict" tabindex="-1" autofocus>{verdict(game.stars)}</h2>
+    <h2 id="verdict" tabindex="-1" autofocus>
+      if game.attempt.is_practice { "Practice" } else { {verdict(game.stars)} }
+    </h2>
     if game.is_new_best { <p class="new-best">"New best"</p> }
     <ul>
       for star in Star.all {
-        is_earned = game.score.earns(star, game.design.par)
+        is_earned = game.stars > 0 and game.score.earns(star, game.design.par)
         <li class.earned={is_earned}>
           <Icon name={icons.star}/>
           <strong>{star.label}</strong>

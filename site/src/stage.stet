@@ -79,5 +79,6 @@ pub view Stage() {
       on.mount={await animate(element)}
     ></canvas>
     <p class="caption" role="status">{caption()}</p>
+    if game.attempt.is_practice { <p class="practice">"Practice"</p> }
   </HeatZone>
 }
