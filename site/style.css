@@ -58,6 +58,9 @@ hgroup p { margin: 0; font: italic 1rem var(--font-heading) }
 [role=tab][aria-selected=true] { border-color: #f08a3c; background: #3a1f10; box-shadow: none }
 
 .brief p { margin: 0.3rem 0 0.7rem; color: #d5c7b8; font-size: 0.95rem }
+.controls, .best { max-width: 30rem }
+.controls { display: grid; grid-template-columns: repeat(4, 1fr); gap: 0.3rem }
+.controls button { flex-direction: column; gap: 0.1rem; height: auto; padding: 0.3rem 0 }
 .best { justify-content: space-between; margin-bottom: 0.4rem }
 .best strong, .results .new-best { color: #ffcc40; font-weight: 600 }
 
@@ -193,9 +196,10 @@ dialog h2 { outline: none; font-size: 1.7rem }
 .help li { margin: 0.5rem 0 }
 
 /* On a short laptop screen, the side column closes up so that the button still shows. */
-@media (max-height: 45rem) {
+@media (max-height: 48rem) {
   .play { row-gap: 0.4rem }
-  .brief p { font-size: 0.875rem }
+  .brief p { margin-bottom: 0.4rem; font-size: 0.875rem }
+  .controls svg { display: none }
   .scoreboard .figures { padding: 0.25rem 0 }
   #heat { height: 3.2rem }
 }
@@ -221,13 +225,17 @@ dialog h2 { outline: none; font-size: 1.7rem }
   }
 }
 
-/* In a short or narrow window that's wider than it's tall, such as a phone that's held sideways,
-   the picture fits the height and stays put. The button comes first in the column beside it. */
-@media (orientation: landscape) and (width >= 30rem) and ((height <= 40rem) or (width <= 56rem)) {
+/* The header closes up too, if that isn't enough. */
+@media (orientation: landscape) and (width >= 30rem) and ((height <= 42rem) or (width <= 56rem)) {
   main > header { padding: 0.3rem 0 }
   h1 { font-size: 1.3rem }
   hgroup p { display: none }
   [role=tab] { width: 2.6rem; height: 2.4rem }
+}
+
+/* In a short or narrow window that's wider than it's tall, such as a phone that's held sideways,
+   the picture fits the height and stays put. The button comes first in the column beside it. */
+@media (orientation: landscape) and (width >= 30rem) and ((height <= 40rem) or (width <= 56rem)) {
   .play { grid-template-columns: minmax(0, calc((100dvh - 3.4rem) * 900 / 680)) minmax(18rem, 1fr) }
   .stage { position: sticky; top: 0.5rem; order: -2 }
   .heat { order: -1 }

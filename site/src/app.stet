@@ -87,7 +87,7 @@ view Brief() {
         </button>
       </div>
     }
-    <div class="row">
+    <div class="controls">
       <button class="small" on.click={game.start(game.level)}>
         <Icon name={icons.rotate_ccw}/>"Start over"
       </button>

@@ -1,6 +1,6 @@
 import random
 import test_tabs { BrowserTab, css, wait }
-import ./helpers { choose_level, hold_space, open_game, places, stays_lit }
+import ./helpers { choose_level, hold_space, open_game, places, save_bests, stays_lit }
 import ./levels { Level }
 
 with test_tabs
@@ -93,6 +93,19 @@ test "the tabs, the picture and the button all fit on the first screen" {
     (568, 320), (1366, 625), (1280, 585), (700, 560), (800, 801),
   ] {
     expect misfits(tab, width, height) == []
+  }
+}
+
+test "they fit beside a best too, in the shortest windows that have the button under it" {
+  set_time_limit(120s)
+  tab = open_game()
+  save_bests(tab)
+  for level in Level.all {
+    choose_level(tab, level.number())
+    expect tab.is_visible("Watch best")
+    for (width, height) in [(900, 641), (1366, 641), (900, 673), (1280, 720), (900, 769)] {
+      expect misfits(tab, width, height) == []
+    }
   }
 }
 

@@ -1,5 +1,8 @@
+import json
 import math { pi }
 import test_tabs { BrowserTab, TestColor, css, open_tab, wait }
+import ./attempt { Attempt }
+import ./best { Best }
 import ./levels { Level }
 import ./round { Round }
 
@@ -70,6 +73,19 @@ pub fn places(tab: BrowserTab) -> List<Int> {
 
 // The figures for sorted, wrong dish, dropped and swings.
 pub fn score_line(tab: BrowserTab) -> List<Text> { tab.texts(css(".score dd")) }
+
+// Saves a best for every hearth, as if the player had copied its demonstration.
+pub fn save_bests(tab: BrowserTab) {
+  for level in Level.all {
+    design = level.design()
+    var attempt = Attempt(design.setup, :person)
+    while not attempt.round.is_finished() {
+      attempt.tick(design.routine.is_pressing(attempt.round.world))
+    }
+
+    tab.store(:local, "best/{level.name}", json.encode(Best.set_by(attempt, design.par)))
+  }
+}
 
 pub fn best_line(tab: BrowserTab) -> Text { tab.texts(css(".best strong")).join("") }
 
