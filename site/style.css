@@ -204,7 +204,8 @@ dialog h2 { outline: none; font-size: 1.7rem }
   #heat { height: 3.2rem }
 }
 
-/* On an upright phone or tablet there's one column, with the button just under the picture. */
+/* On an upright phone or tablet there's one column, with the button just under the picture. The
+   score comes next, which also keeps "Start over" away from a pulsing thumb. */
 @media (max-width: 56rem) and (orientation: portrait), (width < 30rem) {
   main { padding: 0 0.75rem 1rem }
   main > header { flex-wrap: wrap; column-gap: 0 }
@@ -214,10 +215,15 @@ dialog h2 { outline: none; font-size: 1.7rem }
   [role=tablist] { order: 1; width: 100% }
   [role=tab] { flex: 1; width: auto; min-width: 0; height: 2.75rem }
   .play { grid-template: none / minmax(0, 1fr) }
-  .heat { order: -1 }
+  .heat { order: -2 }
+  .score, .controls { order: -1 }
+  .scoreboard { display: contents }
+  .scoreboard .score { border: 0 }
+  .brief { display: grid }
+  .brief h2 { margin: 0.5rem 0 0 }
 
   .stage {
-    order: -2;
+    order: -3;
     grid-row: auto;
     justify-self: center;
     width: min(100% + 1.5rem, max(20rem, (100dvh - 13.5rem) * 900 / 680));

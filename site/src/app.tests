@@ -129,7 +129,33 @@ test "they fit on every hearth, in any window from 320 by 480 or 480 by 260 upwa
   }
 }
 
+test "on a phone, the score and Go back are on the first screen too" {
+  set_time_limit(120s)
+  tab = open_game()
+  save_bests(tab)
+  for level in Level.all {
+    choose_level(tab, level.number())
+    expect misfits(tab, 375, 667) == []
+    for box in [tab.bounding_box(css(".score")), tab.bounding_box("Go back")] {
+      expect box.y > 0.0 and box.y + box.height <= 667.0
+    }
+  }
+}
+
 test "random use breaks nothing" {
   set_time_limit(120s)
   open_game().run_random_steps(40)
+}
+
+test "the help explains the marks, going back and replays, and B does nothing behind it" {
+  tab = open_game()
+  hold_space(tab, 500ms)
+  tab.click("How it works")
+  for words in ["The arcs", "guide", "“Go back”", "practice", "“Watch”", "“Watch best”"] {
+    expect tab.has_text(css(".help"), words)
+  }
+
+  tab.press("b")
+  tab.click("Back to the hearth")
+  expect tab.is_visible("Pause")
 }

@@ -29,6 +29,19 @@ pub view Help() {
         <strong>"Sort the ash and the glitter into their own dishes. "</strong>
         "What you drop slides back for another try. What lands in a dish stays there."
       </li>
+      <li>
+        <strong class="warm">"The arcs light up where you heated, "</strong>
+        "one for each way that the arm swings. After “Show me”, a green guide shows where to press."
+      </li>
+      <li>
+        <strong>"“Go back” returns to the start of the previous swing, and pauses. "</strong>
+        "The round is then practice, with no stars and no best, unless you go back to before your "
+        "first press."
+      </li>
+      <li>
+        <strong>"“Watch” replays the round that just ended, and “Watch best” your best. "</strong>
+        "That's the one with most stars, then fewest swings, then fewest slips."
+      </li>
     </ul>
     <shortcuts.Sheet commands={commands}/>
     <footer class="row">

@@ -3,6 +3,11 @@ import browser
 import ../hearth { Dish, floor_y, wall_distance }
 import ../vector { Vector }
 import ./pen { Pen, blend, glow, kind_color, oval }
+import ./scene { scene_width }
+
+// A label has its usual size, in the scene's units, unless that comes to too few screen pixels.
+const usual_label_size = 16.0
+const least_label_pixels = 11.0
 
 pub fn paint_basin(pen: Pen) {
   pen.fill_style = blend(pen, (0.0, 545.0), (0.0, 640.0), ["#1b1413", "#150f0e", "#2a130b"])
@@ -71,8 +76,24 @@ pub fn paint_dish(pen: Pen, dish: Dish, share: F64) {
   pen.fill()
   pen.stroke()
 
-  pen.font = "bold 16px Georgia, serif"
-  pen.text_align = :center
-  pen.fill_text(dish.kind.label, 0, 28)
+  paint_label(pen, dish.kind.label, inside, shine)
   pen.restore()
+}
+
+// A label that has been enlarged may not fit on the dish's side, so it goes on a plate.
+fn paint_label(pen: Pen, label: Str, ink: Str, plate: Str) {
+  units_per_pixel = scene_width / F64(max(pen.canvas.client_width, 1))
+  size = max(usual_label_size, (least_label_pixels * units_per_pixel).ceil())
+  pen.font = "bold {size}px Georgia, serif"
+  pen.text_align = :center
+  if size > usual_label_size {
+    width = pen.measure_text(label).width + 0.6 * size
+    pen.fill_style = plate
+    pen.begin_path()
+    pen.round_rect(-width / 2.0, 14, width, 1.2 * size, 0.3 * size)
+    pen.fill()
+  }
+
+  pen.fill_style = ink
+  pen.fill_text(label, 0, 12.0 + size)
 }
