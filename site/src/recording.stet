@@ -23,6 +23,10 @@ pub spec fn Recording.ends_by(self, tick: Int) -> Bool {
   every span in @spans { span.to <= tick }
 }
 
+pub proof fn has_first_press(recording: Recording) {
+  claim if recording.spans.size > 0 { recording.covers(recording.spans[0].from) }
+}
+
 pub fn Recording.is_on(self, tick: Int) -> Bool {
   claim result == @covers(tick)
 
