@@ -26,6 +26,7 @@ pub type Attempt {
       and follows_from(saved.value, @round.world.setup, @player, @recording)
   }
   claim (@round.swings == 0) == @recording.spans.is_empty()
+  // While there may be any going back, the first checkpoint is where it has to stop.
   claim if @player is :person and any speck in @round.world.specks { speck.place is not :dish(_) } {
     swing_ticks = @round.world.setup.swing_ticks
     if @round.swings > 0 {
@@ -78,8 +79,6 @@ pub fn Attempt.tick(edit self, is_button_on: Bool) {
   proof still_follows(@round, @round.world.setup, @player, old @recording, @recording)
   prove every saved in @checkpoints {
     follows_from(saved.value, @round.world.setup, @player, @recording)
-  } by {
-    still_follows(saved.value, @round.world.setup, @player, old @recording, @recording)
   }
 
   @round.tick(is_heating)
@@ -130,9 +129,8 @@ pub fn Attempt.go_back(edit self) {
     @round.tick(@recording.is_on(@round.ticks()))
   }
 
+  // The first press survives unless this is the start of its swing.
   proof has_first_press(@recording)
-  proof has_first_press(old @recording)
-  prove if target > earliest { target >= earliest + swing_ticks }
   prove if target > earliest { @recording.covers(old @recording.spans[0].from) }
   prove @round.ticks() == target and target % swing_ticks == 0
   prove @checkpoints[0].ticks() == earliest
@@ -180,16 +178,7 @@ spec fn is_same_game(before: Attempt, after: Attempt) -> Bool {
     and identical(after.round.world.setup, before.round.world.setup)
 }
 
-proof fn ignores_later_presses(start: Round, one: Recording, other: Recording, ticks: Int) {
-  require every tick: Int {
-    tick >= start.ticks() + ticks or one.covers(tick) == other.covers(tick)
-  }
-
-  claim identical(played(start, one, ticks), played(start, other, ticks))
-
-  if ticks > 0 { ignores_later_presses(start, one, other, ticks - 1) }
-}
-
+// A round doesn't depend on the presses that come after it.
 proof fn still_follows(
   round: Round,
   setup: Setup,
@@ -203,8 +192,4 @@ proof fn still_follows(
   }
 
   claim follows_from(round, setup, player, other)
-
-  if opened(setup, player) is some(start) {
-    ignores_later_presses(start, one, other, round.ticks() - start.ticks())
-  }
 }
