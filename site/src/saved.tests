@@ -1,8 +1,10 @@
 import test_tabs { BrowserTab, becomes_true, css, wait }
 import ./helpers {
-  best_line, choose_level, has_card, hold_space, is_lit, open_hearth, places, score_line, shrink,
-  stars_on_tabs, sweep,
+  Twins, best_line, choose_level, has_card, hold_space, is_lit, open_hearth, open_twins, places,
+  score_line, shrink, stars_on_tabs, sweep,
 }
+import ./levels { Level }
+import ./routine { Routine }
 
 with test_tabs
 
@@ -126,4 +128,28 @@ test "if the browser's storage is full, a best lasts for the visit" {
   tab.set_storage_full(true)
   sweep(tab, 3)
   expect says_new_best(tab) and best_line(tab) == "Best: 6 swings, 5 slips"
+}
+
+fn copy_demonstration(edit twins: Twins, routine: Routine) {
+  while not twins.round.is_finished() {
+    is_heating = routine.is_pressing(twins.round.world)
+    var ahead = copy twins.round.world, frames = 0
+    while routine.is_pressing(ahead) == is_heating {
+      for _ in 0..24 { ahead.tick(is_heating) }
+      frames += 1
+    }
+
+    twins.run(is_heating, 100ms * frames)
+  }
+}
+
+test "each hearth's best is saved under its own name, and no other's" {
+  set_time_limit(120s)
+  level = each(Level.all)
+  var twins = open_twins(level)
+  shrink(twins.tab)
+  copy_demonstration(edit twins, level.design().routine)
+  expect best_line(twins.tab).starts_with("Best: {twins.round.swings} swings")
+  keys = twins.tab.stored_keys(:local).filter(key => key.starts_with("best/"))
+  expect keys == ["best/{level.name}"]
 }
