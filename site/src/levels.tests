@@ -1,4 +1,5 @@
 import ./hearth { bed_radius, floor_y, wall_distance }
+import ./rake { Rake }
 import ./round { Round }
 import ./score { Score }
 import ./speck { Speck }
@@ -23,6 +24,31 @@ test "every hearth's routine earns all three stars" {
   expect play(design.setup, design.routine).stars(design.par) == 3
 }
 
+fn presses(phases: [(F64, F64)]) -> List<Press> { phases.map(((from, to)) => Press { from, to }) }
+
+// On four raked hearths, the demonstration's timing leaves some specks behind.
+fn winning_routine(level: Level, rake: Rake) -> Routine {
+  match (level, rake) {
+    (:light_touch, :left) => Routine {
+      for_ash: presses([(1.38, 1.42), (1.52, 1.57), (1.65, 1.68)]),
+      presses: presses([(0.3, 0.73)]),
+    }
+    (:two_stops, :left) => Routine { presses: presses([(0.32, 0.59), (0.72, 0.8), (1.85, 1.88)]) }
+    (:quick_arm, :left) => Routine {
+      for_ash: presses([(0.39, 0.55)]),
+      presses: presses([(1.21, 1.71)]),
+    }
+    (:quick_arm, :right) => Routine { ..quick_arm.routine, presses: presses([(1.23, 1.68)]) }
+    else => level.design().routine
+  }
+}
+
+test "every hearth can be won with three stars when it's raked to either side" {
+  (level, rake) = (each(Level.all), each(Rake.left, Rake.right))
+  design = level.design()
+  expect play(design.setup.raked(rake), winning_routine(level, rake)).stars(design.par) == 3
+}
+
 // A fiftieth of a swing is about 70 milliseconds.
 test "a routine still passes if it's played a little early or late" {
   design = each(Level.all).design()
@@ -38,7 +64,7 @@ test "a routine still passes if it's played a little early or late" {
 test "no hearth can be passed by just holding the button down" {
   design = each(Level.all).design()
   routine = Routine { presses: [Press { from: 0.0, to: 2.0 }] }
-  expect play(design.setup, routine).stars(design.par) == 0
+  expect play(design.setup.raked(each(Rake.all)), routine).stars(design.par) == 0
 }
 
 test "every heap is in reach and has a dish, and the dishes fit side by side" {
@@ -92,7 +118,9 @@ test "no presses make a speck jump, leave its place or pass through a dish" (
 ) {
   setup = level.design().setup
   heaps = setup.heaps.map(heap => Heap { ..heap, count: 6 })
-  follow_specks(Setup { ..setup, heaps }, lengths.map(length => Int(length)))
+  for rake in Rake.all {
+    follow_specks(Setup { ..setup, heaps, rake }, lengths.map(length => Int(length)))
+  }
 }
 
 // Random presses found these, in which the last press pulls at a speck just as it reaches a rim.

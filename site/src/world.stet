@@ -4,6 +4,7 @@ import random
 import ./arm { Arm }
 import ./crystal { Crystal, follows_button, follows_temperature, room_temperature }
 import ./hearth { Dish, Kind }
+import ./rake { Rake }
 import ./speck { Forces, Speck, is_among, is_lawful_move }
 import ./vector { Vector }
 
@@ -19,7 +20,10 @@ pub data Setup {
   swing_ticks: Int = 840,
   // The speed of the air, which is positive to the right.
   draft: F64 = 0.0,
+  rake: Rake = :usual,
 } where swing_ticks > 0
+
+pub fn Setup.raked(self, rake: Rake) -> Setup { Setup { ..self, rake } }
 
 spec fn count_of(specks: [Speck], kind: Kind) -> Int { specks.count(speck => speck.kind == kind) }
 
@@ -52,19 +56,46 @@ pub fn World.new(setup: Setup, ticks: Size = 0) -> World {
   claim every speck in result.specks { speck.place is :hearth and not speck.was_dropped }
   claim result.crystal.charge == 0 and result.crystal.temperature == room_temperature
 
+  specks = scatter_all(setup.heaps).map(speck => {
+    Speck(speck.kind, speck.weight, speck.position.x + setup.rake.shift, speck.spot)
+  })
+
+  World { setup, arm: Arm { swing_ticks: setup.swing_ticks, ticks }, crystal: Crystal(), specks }
+}
+
+// Raking changes only where the specks start. None is made or lost, or changes its kind or weight.
+pub proof fn raking_only_moves_specks(setup: Setup, rake: Rake, ticks: Size) {
+  spec usual = World(setup.raked(:usual), ticks: ticks)
+  spec raked = World(setup.raked(rake), ticks: ticks)
+  claim identical(raked.setup, Setup { ..usual.setup, rake })
+  claim raked.arm == usual.arm and raked.crystal == usual.crystal
+  claim raked.specks.size == usual.specks.size
+  claim every i in 0..usual.specks.size {
+    (before, after) = (usual.specks[i], raked.specks[i])
+    after.kind == before.kind
+      and after.weight == before.weight
+      and identical(after.spot, before.spot)
+  }
+}
+
+// The specks as they lie before any raking.
+fn scatter_all(heaps: [Heap]) -> List<Speck> {
+  claim every kind: Kind { count_of(result, kind) == count_asked(heaps, kind) }
+  claim every speck in result { speck.kind.lightest <= speck.weight <= speck.kind.heaviest }
+
   var rng = random.new(1707), specks = List<Speck>()
-  for at, heap in setup.heaps {
+  for at, heap in heaps {
     for made in 0..heap.count {
       invariant every kind: Kind {
         count_of(specks, kind)
-          == count_asked(setup.heaps[..at], kind) + (if kind == heap.kind { made } else { 0 })
+          == count_asked(heaps[..at], kind) + (if kind == heap.kind { made } else { 0 })
       }
 
       specks.push(scatter(heap, edit rng))
     }
   }
 
-  World { setup, arm: Arm { swing_ticks: setup.swing_ticks, ticks }, crystal: Crystal(), specks }
+  specks
 }
 
 fn scatter(heap: Heap, edit rng: random.Rng) -> Speck {
