@@ -2,6 +2,7 @@
 import json { Json }
 import ./attempt { Attempt }
 import ./levels { Design }
+import ./rake { Rake }
 import ./recording { Recording }
 import ./round { Round }
 
@@ -10,7 +11,8 @@ const most_swings = 60
 // No round gets this far, which is 37,000 years in. A replay that did could overflow its clock.
 const unreachable_tick = 1 << 48
 
-pub data Best { stars: Int, swings: Int, slips: Int, recording: Recording }
+// A best that was saved before there was any raking has no `rake`.
+pub data Best { stars: Int, swings: Int, slips: Int, recording: Recording, rake: Rake = :usual }
   where 1 <= stars <= 3 and 1 <= swings <= most_swings
 
 pub Best is Json
@@ -23,11 +25,13 @@ pub fn Best.set_by(attempt: Attempt, par: Int) -> Best? {
       and best.swings == attempt.round.swings
       and best.slips == attempt.round.score().strays + attempt.round.score().dropped
       and best.recording == attempt.recording
+      and best.rake == attempt.round.world.setup.rake
   }
 
   (stars, score) = (attempt.stars(par), attempt.round.score())
   if stars == 0 or not (1 <= score.swings <= most_swings) { return none }
-  Best { stars, swings: score.swings, slips: score.slips(), recording: attempt.recording }
+  rake = attempt.round.world.setup.rake
+  Best { stars, swings: score.swings, slips: score.slips(), recording: attempt.recording, rake }
 }
 
 spec fn is_better(one: Best, other: Best) -> Bool {
@@ -37,15 +41,15 @@ spec fn is_better(one: Best, other: Best) -> Bool {
 
 fn Best.rank(self) -> (Int, Int, Int) { (-@stars, @swings, @slips) }
 
-// The browser may hand back anything, so a best counts only if its presses, played on this hearth,
-// end on its figures.
+// The browser may hand back anything, so a best counts only if its presses, played on this hearth
+// with the heaps where they lay, end on its figures.
 pub fn checked(saved: Best?, design: Design) -> Best? {
   claim result is none or result == saved
 
   best = try saved
   if best.recording.spans.any(span => span.to > unreachable_tick) { return none }
   swing_ticks = design.setup.swing_ticks
-  var round = Round(design.setup, ticks: best.recording.start(swing_ticks))
+  var round = Round(design.setup.raked(best.rake), ticks: best.recording.start(swing_ticks))
   for _ in 0..best.swings * swing_ticks { round.tick(best.recording.is_on(round.ticks())) }
 
   score = round.score()

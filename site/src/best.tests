@@ -1,8 +1,8 @@
 import ./levels { Level }
 
 // Plays a round to its end, with the heat on between these ticks of each trip.
-fn sweep(design: Design, from: Int, to: Int) -> Best {
-  var attempt = Attempt(design.setup, :person)
+fn sweep(design: Design, from: Int, to: Int, rake: Rake = :usual) -> Best {
+  var attempt = Attempt(design.setup.raked(rake), :person)
   while not attempt.round.is_finished() { attempt.tick(from <= attempt.round.ticks() % 1680 < to) }
   Best.set_by(attempt, design.par) else panic("the sweep should earn a star")
 }
@@ -29,6 +29,24 @@ test "a best reads back on its own hearth, and on no other" {
   expect checked(saved, level.design()) == if level == :first_ash { some(best) } else { none }
 }
 
+test "a raked best reads back, and competes with the rounds in every other position" {
+  design = Level.heavy_gold.design()
+  (slow, quick) = (sweep(design, 240, 600, rake: :right), sweep(design, 240, 600))
+  expect (slow.rake, slow.swings, quick.swings) == (:right, 7, 5)
+  var saved = json.try_decode<Best>(json.encode(slow))
+  expect checked(saved, design) == slow
+  expect not keep_better(edit saved, Best { ..quick, swings: 7 }, design)
+  expect keep_better(edit saved, quick, design)
+  expect not keep_better(edit saved, slow, design) and saved == quick
+}
+
+test "a best that was saved before there was raking has its heaps in the usual place" {
+  design = Level.heavy_gold.design()
+  text = `{"stars":3,"swings":5,"slips":0,"recording":{"spans":`
+    + `[{"from":240,"to":600},{"from":1920,"to":2280},{"from":3600,"to":3960}]}}`
+  expect checked(json.try_decode<Best>(text), design) == sweep(design, 240, 600)
+}
+
 test "a damaged best counts as none, and any round replaces it" {
   design = Level.first_ash.design()
   best = sweep(design, 240, 600)
@@ -45,6 +63,8 @@ test "a damaged best counts as none, and any round replaces it" {
     (`"to":600`, `"to":2000`),
     (`"to":3960`, `"to":72057594037927936`),
     (`"spans"`, `"soot"`),
+    (`"rake":"usual"`, `"rake":"soot"`),
+    (`"rake":"usual"`, `"rake":"left"`),
   )
 
   var saved = json.try_decode<Best>(json.encode(best).replace(sound, damaged))
