@@ -59,7 +59,8 @@ hgroup p { margin: 0; font: italic 1rem var(--font-heading) }
 
 .brief p { margin: 0.3rem 0 0.7rem; color: #d5c7b8; font-size: 0.95rem }
 .controls, .best { max-width: 30rem }
-.controls { display: grid; grid-template-columns: repeat(4, 1fr); gap: 0.3rem }
+/* The widths suit the labels, and are fixed so that nothing moves when "Pause" becomes "Resume". */
+.controls { display: grid; grid-template-columns: 1.15fr 0.7fr 1fr 1.1fr 1fr; gap: 0.3rem }
 .controls button { flex-direction: column; gap: 0.1rem; height: auto; padding: 0.3rem 0 }
 .best { justify-content: space-between; margin-bottom: 0.4rem }
 .best strong, .results .new-best { color: #ffcc40; font-weight: 600 }
@@ -89,7 +90,8 @@ hgroup p { margin: 0; font: italic 1rem var(--font-heading) }
 
 .caption {
   position: absolute;
-  inset: 14% 8% auto;
+  /* However small the picture is, this stays below the labels in its corners. */
+  inset: max(14%, 2.1rem) 8% auto;
   width: fit-content;
   margin: auto;
   padding: 0.45em 1.1em;
@@ -105,9 +107,9 @@ hgroup p { margin: 0; font: italic 1rem var(--font-heading) }
 
 .caption:empty { opacity: 0 }
 
-.practice {
+.practice, .raked {
   position: absolute;
-  inset: 0.4rem auto auto 0.5rem;
+  top: 0.4rem;
   margin: 0;
   padding: 0.2em 0.8em;
   border-radius: 1em;
@@ -116,6 +118,9 @@ hgroup p { margin: 0; font: italic 1rem var(--font-heading) }
   font: bold 0.95rem / 1.25 var(--font-heading);
   pointer-events: none;
 }
+
+.practice { left: 0.5rem }
+.raked { right: 0.5rem }
 
 #chart {
   display: block;

@@ -82,7 +82,7 @@ view Brief() {
         <strong>
           "Best: {best.swings.with_noun("swing", "swings")}, {best.slips.with_noun("slip", "slips")}"
         </strong>
-        <button class="small" on.click={game.replay(best.recording)}>
+        <button class="small" on.click={game.replay(best.recording, best.rake)}>
           <Icon name={icons.trophy}/>"Watch best"
         </button>
       </div>
@@ -90,6 +90,9 @@ view Brief() {
     <div class="controls">
       <button class="small" on.click={game.start(game.level)}>
         <Icon name={icons.rotate_ccw}/>"Start over"
+      </button>
+      <button class="small" on.click={game.rake_heaps()}>
+        <Icon name={icons.move_horizontal}/>"Rake"
       </button>
       // With `disabled`, it would lose the focus once there's no further to go.
       <button

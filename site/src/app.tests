@@ -129,16 +129,37 @@ test "they fit on every hearth, in any window from 320 by 480 or 480 by 260 upwa
   }
 }
 
-test "on a phone, the score and Go back are on the first screen too" {
+test "on a phone, the score, Rake and Go back are on the first screen too" {
   set_time_limit(120s)
   tab = open_game()
   save_bests(tab)
   for level in Level.all {
     choose_level(tab, level.number())
     expect misfits(tab, 375, 667) == []
-    for box in [tab.bounding_box(css(".score")), tab.bounding_box("Go back")] {
+    for box in [
+      tab.bounding_box(css(".score")), tab.bounding_box("Rake"), tab.bounding_box("Go back"),
+    ] {
       expect box.y > 0.0 and box.y + box.height <= 667.0
     }
+  }
+}
+
+test "the picture says that it's raked above the caption, and clear of Practice" {
+  set_time_limit(120s)
+  tab = open_game()
+  for key in ["k", "k", "space"] { tab.press(key) }
+  wait(8s)
+  tab.press("b")
+  for (width, height) in [(320, 480), (375, 667), (480, 260), (640, 360), (1920, 1080)] {
+    expect misfits(tab, width, height) == [] and not tab.overflows_horizontally(css(".controls"))
+    [picture, caption, practice, raked] = tab.bounding_boxes(
+      css("#scene, .caption, .practice, .raked")
+    ) else panic("all four should be shown")
+
+    // The specks and the painted words are all further down than the caption.
+    expect picture.y <= raked.y and raked.y + raked.height <= caption.y
+    expect practice.x + practice.width < raked.x
+    expect raked.x + raked.width <= picture.x + picture.width
   }
 }
 
@@ -158,4 +179,15 @@ test "the help explains the marks, going back and replays, and B does nothing be
   tab.press("b")
   tab.click("Back to the hearth")
   expect tab.is_visible("Pause")
+}
+
+test "the help explains Rake and lists its key, which does nothing behind it" {
+  tab = open_game()
+  tab.press("k")
+  tab.click("How it works")
+  expect tab.has_text(css(".help"), "“Rake” starts over")
+  expect tab.texts(css(".help kbd")).has("K")
+  tab.press("k")
+  tab.click("Back to the hearth")
+  expect tab.is_visible("Raked left")
 }

@@ -4,6 +4,7 @@ import ./best { Best, checked }
 import ./crystal { ticks_per_second }
 import ./heater { Heater, Holder }
 import ./levels { Level }
+import ./rake { Rake }
 import ./recording { Recording }
 import ./round { Round }
 import ./routine { Press }
@@ -23,8 +24,12 @@ pub var shows_help = false
 var shows_guide = false
 var button = Heater()
 
+// Where the player has the heaps. A replay may show them somewhere else, and leaves this alone.
+var chosen_rake = Rake.usual
+
 pub live design = @level.design()
 pub live round = @attempt.round
+pub live shown_rake = @round.world.setup.rake
 pub live is_watching = @attempt.player is not :person
 pub live is_running = not @is_paused and not @shows_help
 pub live has_dialog = @shows_results or @shows_help
@@ -41,20 +46,30 @@ pub live guide: List<Press> = if @shows_guide {
 }
 
 pub fn start(chosen: Level) {
-  if chosen != @level { @shows_guide = false }
+  if chosen != @level {
+    @shows_guide = false
+    @chosen_rake = :usual
+  }
+
   @level = chosen
-  begin(:person)
+  begin(:person, @chosen_rake)
+}
+
+pub fn rake_heaps() {
+  @chosen_rake = @chosen_rake.next()
+  start(@level)
 }
 
 pub fn demonstrate() {
   @shows_guide = true
-  begin(:demonstration(@design.routine))
+  @chosen_rake = :usual
+  begin(:demonstration(@design.routine), @chosen_rake)
 }
 
-pub fn replay(recording: Recording) { begin(:replay(recording)) }
+pub fn replay(recording: Recording, rake: Rake) { begin(:replay(recording), rake) }
 
-fn begin(player: Player) {
-  @attempt = Attempt(@design.setup, player)
+fn begin(player: Player, rake: Rake) {
+  @attempt = Attempt(@design.setup.raked(rake), player)
   @button = Heater()
   @is_paused = false
   @shows_results = false

@@ -34,6 +34,10 @@ pub view Help() {
         "one for each way that the arm swings. After “Show me”, a green guide shows where to press."
       </li>
       <li>
+        <strong>"“Rake” starts over with the heaps moved: "</strong>
+        "to the left, then to the right, then back. A raked round counts like any other."
+      </li>
+      <li>
         <strong>"“Go back” returns to the start of the previous swing, and pauses. "</strong>
         "The round is then practice, with no stars and no best, unless you go back to before your "
         "first press."

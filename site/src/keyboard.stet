@@ -3,10 +3,11 @@ import widgets/shortcuts { Command, Listener }
 import ./game
 import ./sound
 
-pub type Action = start_over | go_back | demonstrate | pause | mute | help
+pub type Action = start_over | rake | go_back | demonstrate | pause | mute | help
 
 pub const commands: List<Command<Action>> = [
   Command { id: :start_over, label: "Start over", keys: "r" },
+  Command { id: :rake, label: "Rake", keys: "k" },
   Command { id: :go_back, label: "Go back", keys: "b" },
   Command { id: :demonstrate, label: "Show me", keys: "s" },
   Command { id: :pause, label: "Pause or resume", keys: "p" },
@@ -19,6 +20,7 @@ var listener = Listener()
 fn run(chosen: Action) {
   match chosen {
     :start_over => game.start(game.level)
+    :rake => game.rake_heaps()
     :go_back => game.go_back()
     :demonstrate => game.demonstrate()
     :pause => game.toggle_pause()

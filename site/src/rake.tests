@@ -1,3 +1,8 @@
+import test_tabs { BrowserTab, becomes_true, css, wait }
+import ./helpers {
+  choose_level, hold_space, lit_arcs, open_hearth, places, score_line, shrink, stays_lit, sweep,
+  unlit,
+}
 import ./levels { Level }
 import ./paint/scene { scene_width }
 import ./world { Setup, World }
@@ -32,4 +37,87 @@ test "a dropped speck slides until it's no further from the middle than it lay a
     // It slides in steps of just under half a unit.
     expect expected - 0.5 < world.specks[i].position.x.abs() <= expected
   }
+}
+
+fn label(tab: BrowserTab) -> Text { tab.texts(css(".stage .raked")).join("") }
+
+test "Rake moves the heaps to the left, to the right and back" with test_tabs {
+  set_time_limit(120s)
+  tab = open_hearth(1)
+  for (words, lifted) in [("", 9), ("Raked left", 0), ("Raked right", 42), ("", 9)] {
+    wait(2s)
+    hold_space(tab, 500ms)
+    expect label(tab) == words and places(tab) == [120 - lifted, 0, lifted, 0]
+    tab.click("Rake")
+  }
+}
+
+test "K does all that starting over does, and starting over leaves the heaps raked" with test_tabs {
+  set_time_limit(120s)
+  tab = open_hearth(2)
+  sweep(tab, 1)
+  tab.press("p")
+  expect places(tab) == [46, 0, 0, 34] and lit_arcs(tab) != (unlit, unlit)
+  tab.press("k")
+  expect tab.is_visible("Pause") and places(tab) == [80, 0, 0, 0]
+  expect tab.texts(css(".instruments dd"))[..2] == ["20 °C", "0"]
+  expect score_line(tab)[3] == "0 / par 7"
+  wait(1s)
+  expect lit_arcs(tab) == (unlit, unlit)
+  hold_space(tab, 1500ms)
+  wait(4500ms)
+  expect places(tab) == [31, 0, 0, 49]
+
+  tab.click("Start over")
+  sweep(tab, 1)
+  expect label(tab) == "Raked left" and places(tab) == [31, 0, 0, 49]
+
+  tab.key_down("space")
+  tab.press("k")
+  expect not stays_lit(tab)
+}
+
+test "a raked round earns its stars at the same par, and Try again leaves it raked" with test_tabs {
+  set_time_limit(120s)
+  tab = open_hearth(2)
+  shrink(tab)
+  sweep(tab, 3)
+  expect tab.count(css(".results .earned")) == 3 and tab.is_visible("5 swings. Par is 7.")
+  for button in ["Try again", "Rake", "Rake"] { tab.click(button) }
+  sweep(tab, 1)
+  expect places(tab) == [49, 0, 0, 31]
+  sweep(tab, 3)
+  expect tab.count(css(".results .earned")) == 3 and tab.is_visible("7 swings. Par is 7.")
+  expect score_line(tab)[1..3] == ["0", "0"] and not tab.is_visible("New best")
+  tab.click("Try again")
+  expect label(tab) == "Raked right"
+}
+
+test "Show me puts the heaps back, and hands them back there" with test_tabs {
+  set_time_limit(120s)
+  tab = open_hearth(4)
+  shrink(tab)
+  tab.click("Rake")
+  expect label(tab) == "Raked left"
+  tab.click("Show me")
+  expect label(tab) == ""
+  expect becomes_true(40s, () => places(tab)[3] == 120)
+  expect score_line(tab) == ["120 / 120", "0", "0", "8 / par 10"]
+  wait(3s)
+  expect places(tab) == [120, 0, 0, 0] and label(tab) == ""
+}
+
+test "choosing another hearth, or a reload, puts the heaps back" with test_tabs {
+  tab = open_hearth(1)
+  tab.click("Rake")
+  for (number, words) in [(1, "Raked left"), (2, ""), (1, "")] {
+    choose_level(tab, number)
+    expect label(tab) == words
+  }
+
+  for _ in 0..2 { tab.click("Rake") }
+  tab.reload()
+  expect label(tab) == ""
+  tab.click("Rake")
+  expect label(tab) == "Raked left"
 }

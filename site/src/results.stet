@@ -64,7 +64,9 @@ pub view Results() {
     </ul>
     <p>{advice()}</p>
     <footer class="row" on.pointerdown={@pressed_after = age()}>
-      <button on.click={if is_meant(event) { game.replay(game.attempt.recording) }}>
+      <button
+        on.click={if is_meant(event) { game.replay(game.attempt.recording, game.shown_rake) }}
+      >
         "Watch"
       </button>
       <button on.click={if is_meant(event) { game.start(game.level) }}>

@@ -80,5 +80,6 @@ pub view Stage() {
     ></canvas>
     <p class="caption" role="status">{caption()}</p>
     if game.attempt.is_practice { <p class="practice">"Practice"</p> }
+    if game.shown_rake != :usual { <p class="raked">"Raked {game.shown_rake.name}"</p> }
   </HeatZone>
 }
