@@ -1,7 +1,7 @@
 import test_tabs { BrowserTab, becomes_true, css, wait }
 import ./helpers {
-  choose_level, hold_space, lit_arcs, open_hearth, places, score_line, shrink, stays_lit, sweep,
-  unlit,
+  best_line, choose_level, hold_space, lit_arcs, open_hearth, places, score_line, shrink, stays_lit,
+  sweep, unlit,
 }
 import ./levels { Level }
 import ./paint/scene { scene_width }
@@ -120,4 +120,59 @@ test "choosing another hearth, or a reload, puts the heaps back" with test_tabs 
   expect label(tab) == ""
   tab.click("Rake")
   expect label(tab) == "Raked left"
+}
+
+test "a replay shows the heaps where they lay, and hands back the player's own" with test_tabs {
+  set_time_limit(120s)
+  tab = open_hearth(2)
+  shrink(tab)
+  for _ in 0..2 { tab.click("Rake") }
+  sweep(tab, 4)
+  expect tab.is_visible("New best")
+  tab.click("Watch")
+  wait(7s)
+  expect label(tab) == "Raked right" and places(tab) == [49, 0, 0, 31]
+
+  tab.reload()
+  choose_level(tab, 2)
+  expect label(tab) == "" and best_line(tab) == "Best: 7 swings, 0 slips"
+  wait(250ms)
+  tab.click("Watch best")
+  wait(7s)
+  expect label(tab) == "Raked right" and places(tab) == [49, 0, 0, 31]
+  expect becomes_true(20s, () => places(tab)[3] == 80)
+  expect score_line(tab) == ["80 / 80", "0", "0", "7 / par 7"]
+  wait(3s)
+  expect label(tab) == "" and places(tab) == [80, 0, 0, 0]
+}
+
+test "cutting a replay short goes on from the player's own position" with test_tabs {
+  set_time_limit(120s)
+  tab = open_hearth(2)
+  shrink(tab)
+  sweep(tab, 3)
+  for button in ["Try again", "Rake", "Watch best"] { tab.click(button) }
+  wait(7s)
+  expect places(tab) == [46, 0, 0, 34]
+  for (key, words) in [("space", "Raked left"), ("r", "Raked left"), ("k", "Raked right")] {
+    expect label(tab) == ""
+    tab.press(key)
+    expect label(tab) == words
+    tab.click("Watch best")
+  }
+}
+
+test "going back leaves the heaps raked, even in the fresh round where it stops" with test_tabs {
+  set_time_limit(120s)
+  tab = open_hearth(2)
+  shrink(tab)
+  tab.click("Rake")
+  sweep(tab, 1)
+  wait(4s)
+  tab.press("b")
+  expect label(tab) == "Raked left" and places(tab) == [31, 0, 0, 49]
+  for key in ["b", "b", "p"] { tab.press(key) }
+  expect places(tab) == [80, 0, 0, 0]
+  sweep(tab, 1)
+  expect label(tab) == "Raked left" and places(tab) == [31, 0, 0, 49]
 }

@@ -73,6 +73,10 @@ test "the guide follows the specks that are left, from Show me until another hea
   expect places(tab) == [50, 0, 0, 70]
   expect guided_arcs(tab) == ("...........###############.........", unlit)
 
+  tab.click("Rake")
+  wait(3500ms)
+  expect guided_arcs(tab) == (unlit, ".............##...#...#............")
+
   choose_level(tab, 5)
   choose_level(tab, 4)
   wait(100ms)
