@@ -1,7 +1,7 @@
 #!/usr/bin/env python3
 """Runs each .js file in this folder inside the built page, for what a page test can't reach.
 
-Each is a module whose default export throws if its check fails.
+Each is a module whose default export throws if its check fails. An argument names another folder.
 """
 import http.server
 import os
@@ -91,7 +91,8 @@ def run(check):
             server.shutdown()
 
 
-outcomes = {check.name: run(check) for check in sorted(pathlib.Path(__file__).parent.glob("*.js"))}
+folder = pathlib.Path(sys.argv[1]) if len(sys.argv) > 1 else pathlib.Path(__file__).parent
+outcomes = {check.name: run(check) for check in sorted(folder.glob("*.js"))}
 for name, outcome in outcomes.items():
     print(f"{name}: {outcome}")
 sys.exit(0 if set(outcomes.values()) == {"passed"} else 1)
