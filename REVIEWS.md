@@ -53,3 +53,59 @@ Chromium 156 with touch emulated through its DevTools protocol, and not on a rea
   bests. A best of 60 swings, whose hearth opens in under 0.2 s.
 - Space after a click on each control, keys behind the card, the help opened as the last speck
   lands, two fingers, a canceled touch and two mouse buttons.
+
+## 2027-01-08, a second look, of b7cd1cb
+
+The code is as it was in the review above, whose findings still stand. This one found one more bug,
+which is minor and harms nothing that's saved. The page was tried in headless Chromium 156, with
+keys, touch and display settings emulated through its DevTools protocol.
+
+### Bug
+
+**The heat sticks on if the player leaves the page during a press, and comes back.**
+
+- Input: hearth 2. Start over, and hold Space from 1.0 s. At 1.2 s press the mouse's Back button, so
+  that the tab goes to the page before. Let go of Space there, and press Forward. Then touch nothing.
+- Right: the round carries on with the heat off, since nothing is held. README.md says "let go to
+  cool it", and the heat does go off if the player leaves for another tab instead.
+- Seen: "Hold to heat" stays lit. Ten seconds later the crystal is at 120 °C, and 20 or more specks
+  have been dropped, which costs the round its Clean star. It happened in each of four tries. With
+  Space let go just before Back, the crystal is at 20 °C and none is dropped.
+- Clicking the heat button, or pausing and resuming, doesn't free it. Another press of Space does,
+  and so does "Start over". Leaving with the mouse held on the heat button sticks it on too, until
+  the next click there.
+
+### For the owner to decide
+
+- **On a phone held sideways, the card's buttons can be out of sight.** At 568 by 320 and 844 by 340
+  none of them shows, and at 844 by 390 half of each does. The card scrolls to them, but a tap
+  outside it does nothing. README.md promises the first screen only for the tabs, the picture and
+  the heat button.
+- **Escape on the card loses "Watch".** The finished round stays in the picture, but nothing brings
+  its card back, so it can't be watched unless it set a best.
+- **High-contrast themes are partly unreadable.** In a dark one, the chosen hearth's number is black
+  on dark brown. In a light one, unearned stars are solid and nearly black, so an unplayed hearth
+  seems to have three, and the chart's "ash" labels all but vanish. In both, the heat button has no
+  outline.
+- **The letter keys do nothing on a Russian or Greek layout,** as tried with K. The buttons remain.
+- **In the smallest window, the coaching hides the gauge that it's about.** At 480 by 260 on hearth
+  1, "heat just until the gauge is empty" covers nearly half of the gauge in mid-swing, and reaches
+  below all of it at the ends. At 375 by 667 it's clear.
+
+### What else was tried, and held
+
+- 3,600 random uses of the controls, by key, mouse and touch, against a separate model of README.md.
+  They mixed raking, demonstrations, "Watch best", going back, pauses, the help, tabs, a held Space,
+  lost focus and resizing. The hearth, the heaps' position, the pause and the heat always matched,
+  the places added up, and the saved stars and best didn't change.
+- 840 rounds of the guide with uneven timing, over every hearth and position, in a test of the rules.
+  All 825 that could be a best read back from their saved form. None lost its Clean star through a
+  speck that counted as both dropped and in the wrong dish.
+- 210 rounds of random presses, also over every hearth and position. Each ended within 199 swings,
+  so none left a speck out of reach.
+- Storage that's full and then freed, where the waiting stars and best were saved at the next win.
+  Storage cleared by another tab, and a best set by another tab while this one was away by Back.
+- A best of 60 swings beside the hint at ten sizes, with a mouse. Caps Lock, Ctrl, Alt and repeating
+  keys, the order of Tab, and tabbing away with Enter held on the heat button. Reduced motion.
+- Sound after a muted start, after the browser suspends it, and in a browser that has none.
+- An hour's round adds 6 MB of memory, and slow/run.sh passes.
