@@ -103,9 +103,11 @@ keys, touch and display settings emulated through its DevTools protocol.
   speck that counted as both dropped and in the wrong dish.
 - 210 rounds of random presses, also over every hearth and position. Each ended within 199 swings,
   so none left a speck out of reach.
-- Storage that's full and then freed, where the waiting stars and best were saved at the next win.
-  Storage cleared by another tab, and a best set by another tab while this one was away by Back.
+- Storage that's full and then freed. The waiting stars are saved at the next win. A waiting best is
+  saved at the next win on its own hearth, and is otherwise lost at a reload, while the page still
+  says that changes couldn't be saved.
+- Storage cleared by another tab, and a best set by another tab while this one was away by Back.
 - A best of 60 swings beside the hint at ten sizes, with a mouse. Caps Lock, Ctrl, Alt and repeating
   keys, the order of Tab, and tabbing away with Enter held on the heat button. Reduced motion.
-- Sound after a muted start, after the browser suspends it, and in a browser that has none.
+- Turning sound on after a muted start, and waking it after a suspension. A browser with no sound.
 - An hour's round adds 6 MB of memory, and slow/run.sh passes.
