@@ -1,14 +1,19 @@
 import json
 import math { pi }
-import test_tabs { BrowserTab, TestColor, css, open_tab, wait }
+import test_tabs { BrowserTab, TestColor, css, open_blank_tab, wait }
 import ./attempt { Attempt }
 import ./best { Best }
 import ./levels { Level }
 import ./round { Round }
 
+// Stet's look makes controls larger on a touch screen.
+pub type Device = mouse | touch
+
 // Ten frames a second keeps the tests quick, and the toy runs at the same speed.
-pub fn open_game() -> BrowserTab {
-  tab = open_tab("/")
+pub fn open_game(device: Device = :mouse) -> BrowserTab {
+  tab = open_blank_tab()
+  if device == :touch { tab.add_touch_screen() }
+  tab.visit("/")
   tab.set_frame_rate(10)
   tab
 }
@@ -33,8 +38,8 @@ pub fn choose_level(tab: BrowserTab, number: Int) {
 }
 
 // Starting over once the clock is running puts the round's time in step with the test's.
-pub fn open_hearth(number: Int) -> BrowserTab {
-  tab = open_game()
+pub fn open_hearth(number: Int, device: Device = :mouse) -> BrowserTab {
+  tab = open_game(device: device)
   choose_level(tab, number)
   wait(250ms)
   tab.press("r")

@@ -1,7 +1,7 @@
 import test_tabs { BrowserTab, becomes_true, css, wait }
 import ./helpers {
-  choose_level, has_card, hold_space, open_game, places, score_line, shrink, stars_on_tabs,
-  stays_lit, sweep,
+  choose_level, has_card, hold_space, open_game, open_hearth, places, score_line, shrink,
+  stars_on_tabs, stays_lit, sweep,
 }
 
 with test_tabs
@@ -116,6 +116,23 @@ test "on a phone, one tap too many on the heat button doesn't dismiss the card" 
   tab.finger_down(css(".results"), x - card.x, y - card.y)
   tab.finger_up()
   expect has_card(tab)
+}
+
+test "a finger that's heating when the card comes up doesn't dismiss it by lifting" {
+  set_time_limit(120s)
+  (x, y, hold) = each((284.0, 455.0, 1500ms), (187.0, 443.0, 1500ms), (284.0, 455.0, 2500ms))
+  tab = open_hearth(1, device: :touch)
+  tab.resize(375, 667)
+  land_last_speck(tab)
+  wait(500ms)
+  heat = tab.bounding_box("Hold to heat")
+  tab.finger_down("Hold to heat", x - heat.x, y - heat.y)
+  expect not has_card(tab)
+  wait(hold)
+  tab.finger_up()
+  expect has_card(tab) and places(tab) == [0, 0, 0, 120]
+  tab.tap("Try again")
+  expect not has_card(tab) and places(tab) == [120, 0, 0, 0]
 }
 
 type Presser = finger | mouse | key(Text)
