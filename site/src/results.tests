@@ -1,7 +1,8 @@
-import test_tabs { BrowserTab, becomes_true, css, wait }
+import random
+import test_tabs { BoundingBox, BrowserTab, becomes_true, css, wait }
 import ./helpers {
-  choose_level, has_card, hold_space, open_game, open_hearth, places, score_line, shrink,
-  stars_on_tabs, stays_lit, sweep,
+  choose_level, has_card, hold_space, open_game, open_hearth, places, save_bests, score_line,
+  shrink, stars_on_tabs, stays_lit, sweep,
 }
 
 with test_tabs
@@ -137,6 +138,8 @@ test "a finger that's heating when the card comes up doesn't dismiss it by lifti
 
 type Presser = finger | mouse | key(Text)
 
+const pressers: List<Presser> = [:finger, :mouse, :key("space"), :key("enter")]
+
 fn Presser.press(self, tab: BrowserTab, target: Str) {
   match self {
     :finger => tab.finger_down(target, 20.0, 15.0)
@@ -159,7 +162,7 @@ fn Presser.release(self, tab: BrowserTab) {
 // Any of the card's buttons may come up under the player's finger, in a window of some size.
 test "the card outlasts any pulse that begins in its first half second, and then takes a click" {
   set_time_limit(120s)
-  presser = each(Presser.finger, Presser.mouse, Presser.key("space"), Presser.key("enter"))
+  presser = each(pressers)
   tab = open_game()
   shrink(tab)
   tab.focus("Hold to heat")
@@ -183,6 +186,107 @@ test "the card outlasts any pulse that begins in its first half second, and then
   wait(500ms)
   tab.click("Next hearth")
   expect tab.is_visible("2. Heavy gold") and not has_card(tab)
+}
+
+// Begins a press where this button is, or will be once the card comes up.
+fn Presser.press_at(self, tab: BrowserTab, label: Str, button: BoundingBox) {
+  target = if has_card(tab) { css(".results") } else { css("main") }
+  around = tab.bounding_box(target)
+  x = button.x + button.width / 2.0 - around.x
+  y = button.y + button.height / 2.0 - around.y
+  match self {
+    :finger => tab.finger_down(target, x, y)
+    :mouse => {
+      tab.point_at(target, x, y)
+      tab.pointer_down()
+    }
+    :key(name) => {
+      tab.focus(if has_card(tab) { label } else { "Hold to heat" })
+      tab.key_down(name)
+    }
+  }
+}
+
+// A key that's held repeats, and another press may have moved the focus to this button meanwhile.
+fn Presser.release_on(self, tab: BrowserTab, label: Str) {
+  if self is :key(name) and has_card(tab) {
+    tab.focus(label)
+    tab.key_repeat(name)
+  }
+
+  @release(tab)
+}
+
+// The button that the page has acted on, if any.
+fn obeyed(tab: BrowserTab) -> Text? {
+  if has_card(tab) { return none }
+  if tab.has_text(css(".caption"), "Replay") { return "Watch" }
+  if tab.is_visible("2. Heavy gold") { "Next hearth" } else { "Try again" }
+}
+
+const card_buttons: List<Text> = ["Watch", "Try again", "Next hearth"]
+
+// Plays a first round, to see where the card's buttons will be after each later one.
+fn find_card_buttons(tab: BrowserTab) -> List<BoundingBox> {
+  tab.resize(375, 667)
+  save_bests(tab)
+  land_last_speck(tab)
+  wait(2s)
+  boxes = card_buttons.map(label => tab.bounding_box(label))
+  tab.press("escape")
+  boxes
+}
+
+// The card comes up 0.9 seconds after the last speck lands.
+fn play_until(tab: BrowserTab, card_age: Duration) {
+  choose_level(tab, 1)
+  tab.press("r")
+  land_last_speck(tab)
+  wait(900ms + card_age)
+}
+
+test "a press counts just if it begins 0.7 seconds or more after the card, however long it's held" {
+  set_time_limit(240s)
+  number = each(0..pressers.size)
+  presser = pressers[number]
+  tab = open_hearth(1, device: :touch)
+  boxes = find_card_buttons(tab)
+  var rng = random.new(u64(number))
+  for turn, began in [-100ms * rng.between(1, 8), 600ms, 700ms] {
+    button = (number + turn) % card_buttons.size
+    label = card_buttons[button]
+    play_until(tab, began)
+    presser.press_at(tab, label, boxes[button])
+    wait(100ms * rng.between(16, 40))
+    presser.release_on(tab, label)
+    expect obeyed(tab) == if began >= 700ms { some(label) } else { none }
+    tab.press("escape")
+  }
+}
+
+test "several early presses at once leave the card up, in whatever order they end" {
+  set_time_limit(240s)
+  tab = open_hearth(1, device: :touch)
+  boxes = find_card_buttons(tab)
+  var rng = random.new(1), order = copy pressers
+  for i, label in card_buttons {
+    play_until(tab, -300ms)
+    rng.shuffle(edit order)
+    for presser in order {
+      presser.press_at(tab, label, boxes[i])
+      wait(300ms)
+    }
+
+    rng.shuffle(edit order)
+    for presser in order {
+      wait(500ms)
+      presser.release_on(tab, label)
+      expect obeyed(tab) is none
+    }
+
+    tab.tap(label)
+    expect obeyed(tab) == label
+  }
 }
 
 test "a demonstration earns nothing" {
