@@ -33,15 +33,6 @@ fn advice() -> Str {
 
 pub view Results() {
   var shown_at = Clock.monotonic()
-  var pressed_after: Duration? = none
-
-  fn age() -> Duration { Clock.monotonic() - @shown_at }
-
-  // The card comes up by itself, perhaps under a finger that's still pulsing. So a press counts
-  // only if it began once the player could have seen the card. The keyboard's click_count is 0.
-  fn is_meant(click: PointerEvent) -> Bool {
-    click.click_count == 0 or (@pressed_after else age()) >= reaction_time
-  }
 
   <dialog.AlertDialog class="results" aria-labelledby="verdict" on.close={game.close_results()}>
     // The focus starts here, so that one pulse too many on Space doesn't press a button.
@@ -63,20 +54,42 @@ pub view Results() {
       }
     </ul>
     <p>{advice()}</p>
-    <footer class="row" on.pointerdown={@pressed_after = age()}>
-      <button
-        on.click={if is_meant(event) { game.replay(game.attempt.recording, game.shown_rake) }}
-      >
+    <footer class="row">
+      <Choice shown_at={@shown_at} on.choose={game.replay(game.attempt.recording, game.shown_rake)}>
         "Watch"
-      </button>
-      <button on.click={if is_meant(event) { game.start(game.level) }}>
-        "Try again"
-      </button>
+      </Choice>
+      <Choice shown_at={@shown_at} on.choose={game.start(game.level)}>"Try again"</Choice>
       if game.stars > 0 and game.level.next() is some(next) {
-        <button class="primary" on.click={if is_meant(event) { game.start(next) }}>
+        <Choice class="primary" shown_at={@shown_at} on.choose={game.start(next)}>
           "Next hearth"
-        </button>
+        </Choice>
       }
     </footer>
   </dialog.AlertDialog>
+}
+
+// The card comes up by itself, perhaps while the player is still heating. So its buttons take only
+// a press that began on them, once the player could have seen the card.
+view Choice(shown_at: MonotonicTime, on.choose, children: view(), ...button) {
+  var began_in_time: Bool? = none
+
+  fn is_ready() -> Bool { Clock.monotonic() - shown_at >= reaction_time }
+
+  // A click may come with no press on this button. From a finger, that press began before the card
+  // came up. From a screen reader, whose click_count is 0, there was none.
+  fn is_meant(click: PointerEvent) -> Bool {
+    @began_in_time.take() else (click.click_count == 0 and is_ready())
+  }
+
+  <button
+    ...
+    on.pointerdown={@began_in_time = is_ready()}
+    on.keydown={
+      if event.key is not " " | "Enter" { return }
+      if event.repeat { event.prevent_default() } else { @began_in_time = is_ready() }
+    }
+    on.click={if is_meant(event) { on.choose() }}
+  >
+    children()
+  </button>
 }
