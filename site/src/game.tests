@@ -92,6 +92,31 @@ test "a hidden tab doesn't run on, and lets go of a key that was held" {
   expect score_line(tab)[3] == "1 / par 6"
 }
 
+test "the heat is off after going Back during a press, letting go there, and coming Forward" {
+  set_time_limit(120s)
+  is_mouse = each(false, true)
+  tab = open_game()
+  tab.visit("/?again")
+  choose_level(tab, 2)
+  wait(250ms)
+  tab.press("r")
+  wait(1s)
+  tab.hover("Hold to heat")
+  if is_mouse { tab.pointer_down() } else { tab.key_down("space") }
+  wait(200ms)
+  tab.back()
+  if is_mouse { tab.pointer_up() } else { tab.key_up("space") }
+  tab.forward()
+  expect not is_lit(tab) and score_line(tab)[3] == "1 / par 7"
+  wait(10s)
+  expect tab.texts(css(".warm")) == ["20 °C"] and score_line(tab)[2] == "0"
+
+  if is_mouse { tab.pointer_down() } else { tab.key_down("space") }
+  expect stays_lit(tab)
+  if is_mouse { tab.pointer_up() } else { tab.key_up("space") }
+  expect not stays_lit(tab)
+}
+
 test "the page keeps in step with the rules through a long, clumsy round" {
   set_time_limit(120s)
   var twins = open_twins(:quick_arm)
