@@ -1,7 +1,8 @@
 import test_tabs { BrowserTab, becomes_true, css, wait }
 import ./helpers {
-  best_line, choose_level, has_card, hold_space, is_lit, lit_arcs, open_game, open_hearth,
-  open_twins, places, scene_color, score_line, shrink, stars_on_tabs, stays_lit, sweep, unlit,
+  Presser, best_line, choose_level, has_card, hold_space, is_lit, lit_arcs, open_game, open_hearth,
+  open_twins, places, pressers, scene_color, score_line, shrink, stars_on_tabs, stays_lit, sweep,
+  unlit,
 }
 
 with test_tabs
@@ -94,26 +95,84 @@ test "a hidden tab doesn't run on, and lets go of a key that was held" {
 
 test "the heat is off after going Back during a press, letting go there, and coming Forward" {
   set_time_limit(120s)
-  is_mouse = each(false, true)
+  presser = each(Presser.key("space"), Presser.mouse)
   tab = open_game()
   tab.visit("/?again")
   choose_level(tab, 2)
   wait(250ms)
   tab.press("r")
   wait(1s)
-  tab.hover("Hold to heat")
-  if is_mouse { tab.pointer_down() } else { tab.key_down("space") }
+  presser.press(tab, "Hold to heat")
   wait(200ms)
   tab.back()
-  if is_mouse { tab.pointer_up() } else { tab.key_up("space") }
+  presser.release(tab)
   tab.forward()
   expect not is_lit(tab) and score_line(tab)[3] == "1 / par 7"
   wait(10s)
   expect tab.texts(css(".warm")) == ["20 °C"] and score_line(tab)[2] == "0"
 
-  if is_mouse { tab.pointer_down() } else { tab.key_down("space") }
+  presser.press(tab, "Hold to heat")
   expect stays_lit(tab)
-  if is_mouse { tab.pointer_up() } else { tab.key_up("space") }
+  presser.release(tab)
+  expect not stays_lit(tab)
+}
+
+// The ways to be somewhere else, where the page doesn't hear a press end.
+type Detour = page_before | page_after | other_tab | help
+
+fn Detour.make(self, tab: BrowserTab) {
+  match self {
+    :page_before => {
+      tab.back()
+      tab.forward()
+    }
+    :page_after => {
+      tab.visit("/?after")
+      tab.back()
+    }
+    :other_tab => {
+      tab.hide()
+      tab.show()
+    }
+    :help => for key in ["?", "escape"] { tab.press(key) }
+  }
+}
+
+test "a detour lets go of whatever was held, and the next press heats as usual" {
+  set_time_limit(120s)
+  detour = each(Detour.all)
+  tab = open_game()
+  tab.visit("/?again")
+  shrink(tab)
+  for held in pressers.map(presser => List.filled(1, presser)) + [pressers] {
+    tab.focus("Hold to heat")
+    for presser in held { presser.press(tab, "Hold to heat") }
+    expect stays_lit(tab)
+    detour.make(tab)
+
+    // A page that had been loaded afresh would have no swings.
+    expect not stays_lit(tab) and score_line(tab)[3] == "1 / par 6"
+    for presser in held { presser.release(tab) }
+
+    for presser in held {
+      tab.focus("Hold to heat")
+      presser.press(tab, "Hold to heat")
+      expect stays_lit(tab)
+      presser.release(tab)
+      expect not stays_lit(tab)
+    }
+
+    tab.press("r")
+  }
+}
+
+// The browser's menu takes the keys while it's open, and leaves the window its focus.
+test "a key that's held is let go when the browser's menu opens, which it doesn't over the picture" {
+  tab = open_game()
+  tab.key_down("space")
+  tab.right_click(css("#scene"))
+  expect stays_lit(tab)
+  tab.right_click(css("h1"))
   expect not stays_lit(tab)
 }
 

@@ -27,6 +27,29 @@ pub fn hold_space(tab: BrowserTab, time: Duration) {
   tab.key_up("space")
 }
 
+pub type Presser = finger | mouse | key(Text)
+
+pub const pressers: List<Presser> = [:finger, :mouse, :key("space"), :key("enter")]
+
+pub fn Presser.press(self, tab: BrowserTab, target: Str) {
+  match self {
+    :finger => tab.finger_down(target, 20.0, 15.0)
+    :mouse => {
+      tab.point_at(target, 20.0, 15.0)
+      tab.pointer_down()
+    }
+    :key(name) => tab.key_down(name)
+  }
+}
+
+pub fn Presser.release(self, tab: BrowserTab) {
+  match self {
+    :finger => tab.finger_up()
+    :mouse => tab.pointer_up()
+    :key(name) => tab.key_up(name)
+  }
+}
+
 // The color at a point that's given in the scene's own units.
 pub fn scene_color(tab: BrowserTab, x: F64, y: F64) -> TestColor {
   scale = tab.bounding_box(css("#scene")).width / 900.0

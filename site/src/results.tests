@@ -1,8 +1,8 @@
 import random
 import test_tabs { BoundingBox, BrowserTab, becomes_true, css, wait }
 import ./helpers {
-  choose_level, has_card, hold_space, open_game, open_hearth, places, save_bests, score_line,
-  shrink, stars_on_tabs, stays_lit, sweep,
+  Presser, choose_level, has_card, hold_space, open_game, open_hearth, places, pressers, save_bests,
+  score_line, shrink, stars_on_tabs, stays_lit, sweep,
 }
 
 with test_tabs
@@ -136,29 +136,6 @@ test "a finger that's heating when the card comes up doesn't dismiss it by lifti
   expect not has_card(tab) and places(tab) == [120, 0, 0, 0]
 }
 
-type Presser = finger | mouse | key(Text)
-
-const pressers: List<Presser> = [:finger, :mouse, :key("space"), :key("enter")]
-
-fn Presser.press(self, tab: BrowserTab, target: Str) {
-  match self {
-    :finger => tab.finger_down(target, 20.0, 15.0)
-    :mouse => {
-      tab.point_at(target, 20.0, 15.0)
-      tab.pointer_down()
-    }
-    :key(name) => tab.key_down(name)
-  }
-}
-
-fn Presser.release(self, tab: BrowserTab) {
-  match self {
-    :finger => tab.finger_up()
-    :mouse => tab.pointer_up()
-    :key(name) => tab.key_up(name)
-  }
-}
-
 // Any of the card's buttons may come up under the player's finger, in a window of some size.
 test "the card outlasts any pulse that begins in its first half second, and then takes a click" {
   set_time_limit(120s)
@@ -189,12 +166,12 @@ test "the card outlasts any pulse that begins in its first half second, and then
 }
 
 // Begins a press where this button is, or will be once the card comes up.
-fn Presser.press_at(self, tab: BrowserTab, label: Str, button: BoundingBox) {
+fn press_at(tab: BrowserTab, presser: Presser, label: Str, button: BoundingBox) {
   target = if has_card(tab) { css(".results") } else { css("main") }
   around = tab.bounding_box(target)
   x = button.x + button.width / 2.0 - around.x
   y = button.y + button.height / 2.0 - around.y
-  match self {
+  match presser {
     :finger => tab.finger_down(target, x, y)
     :mouse => {
       tab.point_at(target, x, y)
@@ -208,13 +185,13 @@ fn Presser.press_at(self, tab: BrowserTab, label: Str, button: BoundingBox) {
 }
 
 // A key that's held repeats, and another press may have moved the focus to this button meanwhile.
-fn Presser.release_on(self, tab: BrowserTab, label: Str) {
-  if self is :key(name) and has_card(tab) {
+fn release_on(tab: BrowserTab, presser: Presser, label: Str) {
+  if presser is :key(name) and has_card(tab) {
     tab.focus(label)
     tab.key_repeat(name)
   }
 
-  @release(tab)
+  presser.release(tab)
 }
 
 // The button that the page has acted on, if any.
@@ -256,9 +233,9 @@ test "a press counts just if it begins 0.7 seconds or more after the card, howev
     button = (number + turn) % card_buttons.size
     label = card_buttons[button]
     play_until(tab, began)
-    presser.press_at(tab, label, boxes[button])
+    press_at(tab, presser, label, boxes[button])
     wait(100ms * rng.between(16, 40))
-    presser.release_on(tab, label)
+    release_on(tab, presser, label)
     expect obeyed(tab) == if began >= 700ms { some(label) } else { none }
     tab.press("escape")
   }
@@ -273,14 +250,14 @@ test "several early presses at once leave the card up, in whatever order they en
     play_until(tab, -300ms)
     rng.shuffle(edit order)
     for presser in order {
-      presser.press_at(tab, label, boxes[i])
+      press_at(tab, presser, label, boxes[i])
       wait(300ms)
     }
 
     rng.shuffle(edit order)
     for presser in order {
       wait(500ms)
-      presser.release_on(tab, label)
+      release_on(tab, presser, label)
       expect obeyed(tab) is none
     }
 
