@@ -1,4 +1,5 @@
 // The round that's being played, and the clock that drives it.
+import browser
 import ./attempt { Attempt, Player }
 import ./best { Best, checked }
 import ./crystal { ticks_per_second }
@@ -124,10 +125,11 @@ pub fn press(holder: Holder) {
 
 pub fn release(holder: Holder) { @button.release(holder) }
 
-// A key that's let go in another window is never reported.
-task release_on_blur {
+// A press that ends in another window, on another page or in the browser's menu is never reported.
+task release_on_leaving {
+  window.on_contextmenu(event => if not event.default_prevented { @button = Heater() })
   loop {
-    await Window.wait_for(["blur"])
+    await Window.wait_for(["blur", "pagehide", "visibilitychange"])
     @button = Heater()
   }
 }
