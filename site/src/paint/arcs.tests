@@ -1,6 +1,8 @@
-import test_tabs { BrowserTab, wait }
+import math { pi }
+import test_tabs { BrowserTab, TestColor, css, wait }
 import ../helpers {
-  choose_level, hold_space, lit_arcs, open_hearth, places, read_arcs, scene_color, unlit,
+  choose_level, has_card, hold_space, lit_arcs, open_hearth, places, read_arcs, scene_color, shrink,
+  unlit,
 }
 
 with test_tabs
@@ -44,10 +46,10 @@ test "each arc has an arrowhead at the end that it leads to" {
   }
 }
 
+fn is_green(color: TestColor) -> Bool { color.r < 100 and color.g > 190 and color.b < 190 }
+
 // A press covers the middle of the guide, so this looks near its edge.
-fn guided_arcs(tab: BrowserTab) -> (Text, Text) {
-  read_arcs(tab, 10.0, color => color.r < 100 and color.g > 190 and color.b < 190)
-}
+fn guided_arcs(tab: BrowserTab) -> (Text, Text) { read_arcs(tab, 10.0, is_green) }
 
 test "the guide follows the specks that are left, from Show me until another hearth is chosen" {
   set_time_limit(120s)
@@ -88,4 +90,46 @@ test "the guide shows on both sides of a press that follows it" {
   tab.click("Show me")
   wait(3500ms)
   expect [436.0, 446.0, 456.0].map(y => scene_color(tab, 0.0, y).r) == [53, 255, 53]
+}
+
+// Whether the guide is green where the arm will be in this tenth of a second, counted from the
+// round's start.
+fn is_guided(tab: BrowserTab, scale: F64, tenth: Int, tenths_per_swing: Int) -> Bool {
+  radius = if tenth / tenths_per_swing % 2 == 0 { 412.0 } else { 444.0 }
+  angle = -0.715 * (pi * (F64(tenth) + 0.5) / F64(tenths_per_swing)).cos()
+  (x, y) = (450.0 + radius * angle.sin(), 44.0 + radius * angle.cos())
+  is_green(tab.color_at(css("#scene"), x * scale, y * scale))
+}
+
+// Plays a round that has just begun by nothing but the picture, until its card comes up. The arm
+// hides the part of the guide that it's over, so this looks three tenths of a second ahead.
+fn follow_guide(tab: BrowserTab, swing_time: Duration) {
+  scale = tab.bounding_box(css("#scene")).width / 900.0
+  tenths_per_swing = swing_time.ms() / 100
+  var plan = List.filled(4, false)
+  for tenth in 1..12 * tenths_per_swing {
+    wait(100ms)
+    if tenth % 10 == 0 and has_card(tab) { return }
+    plan.push(is_guided(tab, scale, tenth + 3, tenths_per_swing))
+    if plan[tenth] and not plan[tenth - 1] { tab.key_down("space") }
+    if plan[tenth - 1] and not plan[tenth] { tab.key_up("space") }
+  }
+}
+
+fn open_guide(number: Int, rakes: Int) -> BrowserTab {
+  tab = open_hearth(number)
+  shrink(tab)
+  tab.click("Show me")
+  for _ in 0..rakes { tab.click("Rake") }
+  tab
+}
+
+test "following the guide on a raked hearth earns three stars" {
+  set_time_limit(120s)
+  (number, rakes, swing_time, total) =
+    each((7, 1, 2500ms, 140), (7, 2, 2500ms, 140), (4, 1, 3500ms, 120), (6, 1, 4s, 100))
+
+  tab = open_guide(number, rakes)
+  follow_guide(tab, swing_time)
+  expect places(tab) == [0, 0, 0, total] and tab.count(css(".results .earned")) == 3
 }
