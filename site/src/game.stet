@@ -41,7 +41,7 @@ pub live is_heating = @attempt.is_heating(@button.is_on())
 pub live best_round = checked(saved.best_of(@level), @design)
 
 pub live guide: List<Press> = if @shows_guide {
-  @design.routine.presses_for(@round.world)
+  @design.guide(@shown_rake).presses_for(@round.world)
 } else {
   []
 }

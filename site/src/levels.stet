@@ -1,10 +1,14 @@
 // The hearths, in the order that teaches the crystal's habits.
 import ./hearth { Dish }
+import ./rake { Rake }
 import ./routine { Press, Routine }
 import ./world { Heap, Setup }
 
 // Par is the most swings that count as swift. The routine is one way to earn every star.
 pub data Design { title: Text, hint: Text, setup: Setup, par: Int, routine: Routine }
+
+// What the guide shows while the heaps lie here.
+pub fn Design.guide(self, _rake: Rake) -> Routine { @routine }
 
 pub type Level =
   | first_ash

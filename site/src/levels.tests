@@ -1,12 +1,11 @@
 import ./hearth { bed_radius, floor_y, wall_distance }
-import ./rake { Rake }
 import ./round { Round }
 import ./score { Score }
 import ./speck { Speck }
 import ./world { World }
 
-fn play(setup: Setup, routine: Routine) -> Score {
-  var round = Round(setup)
+fn play(setup: Setup, routine: Routine, idle_ticks: Size = 0) -> Score {
+  var round = Round(setup, ticks: idle_ticks)
   for _ in 0..14 * setup.swing_ticks {
     if round.is_finished() { break }
     round.tick(routine.is_pressing(round.world))
@@ -24,41 +23,30 @@ test "every hearth's routine earns all three stars" {
   expect play(design.setup, design.routine).stars(design.par) == 3
 }
 
-fn presses(phases: [(F64, F64)]) -> List<Press> { phases.map(((from, to)) => Press { from, to }) }
-
-// On four raked hearths, the demonstration's timing leaves some specks behind.
-fn winning_routine(level: Level, rake: Rake) -> Routine {
-  match (level, rake) {
-    (:light_touch, :left) => Routine {
-      for_ash: presses([(1.38, 1.42), (1.52, 1.57), (1.65, 1.68)]),
-      presses: presses([(0.3, 0.73)]),
-    }
-    (:two_stops, :left) => Routine { presses: presses([(0.32, 0.59), (0.72, 0.8), (1.85, 1.88)]) }
-    (:quick_arm, :left) => Routine {
-      for_ash: presses([(0.39, 0.55)]),
-      presses: presses([(1.21, 1.71)]),
-    }
-    (:quick_arm, :right) => Routine { ..quick_arm.routine, presses: presses([(1.23, 1.68)]) }
-    else => level.design().routine
-  }
+test "wherever the heaps lie, the guide earns three stars, whichever swing it's joined on" {
+  (design, rake) = (each(Level.all).design(), each(Rake.all))
+  idle_ticks = Size(each(0, 1) * design.setup.swing_ticks)
+  score = play(design.setup.raked(rake), design.guide(rake), idle_ticks: idle_ticks)
+  expect score.stars(design.par) == 3
 }
 
-test "every hearth can be won with three stars when it's raked to either side" {
-  (level, rake) = (each(Level.all), each(Rake.left, Rake.right))
-  design = level.design()
-  expect play(design.setup.raked(rake), winning_routine(level, rake)).stars(design.par) == 3
+test "raking changes the guide only where the demonstration's timing can't earn three stars" {
+  (design, rake) = (each(Level.all).design(), each(Rake.all))
+  is_enough = play(design.setup.raked(rake), design.routine).stars(design.par) == 3
+  expect (design.guide(rake) == design.routine) == is_enough
 }
 
 // A fiftieth of a swing is about 70 milliseconds.
-test "a routine still passes if it's played a little early or late" {
+test "a routine still passes if it's played a little early or late, on the heaps that it's for" {
   design = each(Level.all).design()
-  delay = each(-0.02, 0.02)
+  rake = each(Rake.all.filter(rake => rake == :usual or design.guide(rake) != design.routine))
+  (guide, delay) = (design.guide(rake), each(-0.02, 0.02))
   routine = Routine {
-    presses: delayed(design.routine.presses, delay),
-    for_ash: delayed(design.routine.for_ash, delay),
+    presses: delayed(guide.presses, delay),
+    for_ash: delayed(guide.for_ash, delay),
   }
 
-  expect play(design.setup, routine).earns(:sorted, design.par)
+  expect play(design.setup.raked(rake), routine).earns(:sorted, design.par)
 }
 
 test "no hearth can be passed by just holding the button down" {
