@@ -4,11 +4,26 @@ import ./rake { Rake }
 import ./routine { Press, Routine }
 import ./world { Heap, Setup }
 
-// Par is the most swings that count as swift. The routine is one way to earn every star.
-pub data Design { title: Text, hint: Text, setup: Setup, par: Int, routine: Routine }
+// Par is the most swings that count as swift. The routine is one way to earn every star. Where its
+// timing would leave raked specks behind, that position has a routine of its own.
+pub data Design {
+  title: Text,
+  hint: Text,
+  setup: Setup,
+  par: Int,
+  routine: Routine,
+  if_raked_left: Routine? = none,
+  if_raked_right: Routine? = none,
+}
 
 // What the guide shows while the heaps lie here.
-pub fn Design.guide(self, _rake: Rake) -> Routine { @routine }
+pub fn Design.guide(self, rake: Rake) -> Routine {
+  match rake {
+    :usual => @routine
+    :left => @if_raked_left else @routine
+    :right => @if_raked_right else @routine
+  }
+}
 
 pub type Level =
   | first_ash
@@ -96,6 +111,14 @@ const light_touch = Design {
     ],
     presses: [Press { from: 0.32, to: 0.75 }],
   },
+  if_raked_left: Routine {
+    for_ash: [
+      Press { from: 1.37, to: 1.42 },
+      Press { from: 1.52, to: 1.56 },
+      Press { from: 1.65, to: 1.68 },
+    ],
+    presses: [Press { from: 0.27, to: 0.74 }],
+  },
 }
 
 const winnowing = Design {
@@ -140,6 +163,13 @@ const two_stops = Design {
       Press { from: 1.83, to: 1.89 },
     ],
   },
+  if_raked_left: Routine {
+    presses: [
+      Press { from: 0.32, to: 0.59 },
+      Press { from: 0.72, to: 0.8 },
+      Press { from: 1.85, to: 1.88 },
+    ],
+  },
 }
 
 const quick_arm = Design {
@@ -160,5 +190,13 @@ const quick_arm = Design {
   routine: Routine {
     for_ash: [Press { from: 0.41, to: 0.57 }],
     presses: [Press { from: 1.24, to: 1.69 }],
+  },
+  if_raked_left: Routine {
+    for_ash: [Press { from: 0.38, to: 0.65 }],
+    presses: [Press { from: 1.21, to: 1.7 }],
+  },
+  if_raked_right: Routine {
+    for_ash: [Press { from: 0.45, to: 0.59 }],
+    presses: [Press { from: 1.2, to: 1.69 }],
   },
 }

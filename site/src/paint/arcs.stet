@@ -16,7 +16,7 @@ const arrow_color = "#a08a7a"
 const heat_color = "#ff8b42"
 const guide_color = "#35c98e"
 
-// Where the heat was on, and where the demonstration would press.
+// Where the heat was on, and where the guide says to press.
 pub data Marks { heat: List<Press>, guide: List<Press> }
 
 pub fn paint_arcs(pen: Pen, marks: Marks) {

@@ -1,8 +1,8 @@
 import math { pi }
-import test_tabs { BrowserTab, TestColor, css, wait }
+import test_tabs { BrowserTab, TestColor, becomes_true, css, wait }
 import ../helpers {
-  choose_level, has_card, hold_space, lit_arcs, open_hearth, places, read_arcs, scene_color, shrink,
-  unlit,
+  choose_level, has_card, hold_space, lit_arcs, open_hearth, places, read_arcs, scene_color,
+  score_line, shrink, unlit,
 }
 
 with test_tabs
@@ -77,7 +77,7 @@ test "the guide follows the specks that are left, from Show me until another hea
 
   tab.click("Rake")
   wait(3500ms)
-  expect guided_arcs(tab) == (unlit, ".............##...#...#............")
+  expect guided_arcs(tab) == (unlit, ".............##...##...#...........")
 
   choose_level(tab, 5)
   choose_level(tab, 4)
@@ -132,4 +132,50 @@ test "following the guide on a raked hearth earns three stars" {
   tab = open_guide(number, rakes)
   follow_guide(tab, swing_time)
   expect places(tab) == [0, 0, 0, total] and tab.count(css(".results .earned")) == 3
+}
+
+test "a replay has the guide for the heaps that it shows, and then hands back the player's" {
+  set_time_limit(240s)
+  tab = open_guide(7, 1)
+  wait(100ms)
+  raked_guide = guided_arcs(tab)
+  tab.press("r")
+  follow_guide(tab, 2500ms)
+  wait(1s)
+  tab.click("Try again")
+  tab.click("Show me")
+  wait(100ms)
+  usual_guide = guided_arcs(tab)
+  expect usual_guide == ("..............######...............", unlit)
+    and raked_guide != usual_guide
+
+  tab.click("Watch best")
+  wait(100ms)
+  expect tab.is_visible("Raked left") and guided_arcs(tab) == raked_guide
+  expect becomes_true(30s, () => tab.has_text(css(".caption"), "Press and hold"))
+  wait(100ms)
+  expect not tab.is_visible("Raked left") and guided_arcs(tab) == usual_guide
+  tab.press("r")
+  follow_guide(tab, 2500ms)
+  expect score_line(tab)[3] == "4 / par 9"
+}
+
+test "a guide that works on raked heaps stays where it is" {
+  set_time_limit(120s)
+  tab = open_guide(2, 2)
+  wait(100ms)
+  expect guided_arcs(tab) == ("..........##################.......", unlit)
+
+  // This guide begins between two tenths of a second.
+  tab.set_frame_rate(20)
+  wait(100ms)
+  tab.press("r")
+  for _ in 0..3 {
+    wait(1050ms)
+    hold_space(tab, 1750ms)
+    wait(4200ms)
+  }
+
+  expect tab.is_visible("Raked right") and score_line(tab) == ["80 / 80", "0", "0", "5 / par 7"]
+  expect tab.count(css(".results .earned")) == 3
 }
