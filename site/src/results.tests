@@ -1,8 +1,8 @@
 import random
 import test_tabs { BoundingBox, BrowserTab, becomes_true, css, wait }
 import ./helpers {
-  Presser, choose_level, has_card, hold_space, open_game, open_hearth, places, pressers, save_bests,
-  score_line, shrink, stars_on_tabs, stays_lit, sweep,
+  Device, Presser, choose_level, has_card, hold_space, open_game, open_hearth, places, pressers,
+  save_bests, score_line, shrink, stars_on_tabs, stays_lit, sweep,
 }
 
 with test_tabs
@@ -264,6 +264,34 @@ test "several early presses at once leave the card up, in whatever order they en
     tab.tap(label)
     expect obeyed(tab) == label
   }
+}
+
+fn is_inside(inner: BoundingBox, outer: BoundingBox) -> Bool {
+  outer.x <= inner.x
+    and inner.x + inner.width <= outer.x + outer.width
+    and outer.y <= inner.y
+    and inner.y + inner.height <= outer.y + outer.height
+}
+
+// Whether the verdict and every button show whole in a window of this size.
+fn card_fits(tab: BrowserTab, width: Int, height: Int) -> Bool {
+  tab.resize(width, height)
+  card = tab.bounding_box(css(".results"))
+  is_inside(card, BoundingBox { x: 0.0, y: 0.0, width: F64(width), height: F64(height) })
+    and tab.bounding_boxes(css("#verdict, .results button")).all(box => is_inside(box, card))
+}
+
+const sideways_phones: List<(Int, Int)> = [(480, 260), (568, 320), (667, 375), (844, 390)]
+
+test "on a phone held sideways, the card shows its verdict and its buttons" {
+  set_time_limit(120s)
+  tab = open_hearth(2, device: each(Device.all))
+  tab.resize(568, 320)
+  sweep(tab, 3)
+  expect tab.is_visible("A master ash puller") and tab.is_visible("New best")
+  expect tab.texts(css(".results button")) == card_buttons
+  expect tab.is_visible("5 swings. Par is 7.")
+  for (width, height) in sideways_phones { expect card_fits(tab, width, height) }
 }
 
 test "a demonstration earns nothing" {
