@@ -1,6 +1,6 @@
 import random
 import test_tabs { BrowserTab, css, wait }
-import ./helpers { choose_level, hold_space, open_game, places, save_bests, stays_lit }
+import ./helpers { choose_level, draw_length, hold_space, open_game, places, save_bests, stays_lit }
 import ./levels { Level }
 
 with test_tabs
@@ -107,11 +107,6 @@ test "they fit beside a best too, in the shortest windows that have the button u
       expect misfits(tab, width, height) == []
     }
   }
-}
-
-// Short lengths are likelier, since that's where the layouts change.
-fn draw_length(edit rng: random.Rng, least: Int) -> Int {
-  rng.between(least, rng.between(least, 1500))
 }
 
 test "they fit on every hearth, in any window from 320 by 480 or 480 by 260 upward" {

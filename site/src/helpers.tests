@@ -1,5 +1,6 @@
 import json
 import math { pi }
+import random
 import test_tabs { BrowserTab, TestColor, css, open_blank_tab, wait }
 import ./attempt { Attempt }
 import ./best { Best }
@@ -20,6 +21,11 @@ pub fn open_game(device: Device = :mouse) -> BrowserTab {
 
 // A small picture is quicker to paint, which matters in a long round.
 pub fn shrink(tab: BrowserTab) { tab.resize(320, 600) }
+
+// A side of a window. Short lengths are likelier, since that's where the layouts change.
+pub fn draw_length(edit rng: random.Rng, least: Int) -> Int {
+  rng.between(least, rng.between(least, 1500))
+}
 
 pub fn hold_space(tab: BrowserTab, time: Duration) {
   tab.key_down("space")
