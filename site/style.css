@@ -177,11 +177,37 @@ hgroup p { margin: 0; font: italic 1rem var(--font-heading) }
 dialog { border: 1px solid #6b4527; background: #1d1410 }
 dialog h2 { outline: none; font-size: 1.7rem }
 
+/* The verdict and the buttons stay in view, and only what's between them scrolls. */
 .results { width: 27rem }
+.results[open] { display: flex; flex-direction: column }
+.results h2 { margin-bottom: 0.5rem }
 .results ul { margin: 0; padding: 0 }
+.results p { margin: 0 0 0.5rem }
 .results p:empty { display: none }
-.results li { display: grid; grid-template-columns: auto 1fr; column-gap: 1rem; margin: 1rem 0 }
+.results li { display: grid; grid-template-columns: auto 1fr; column-gap: 1rem; padding: 0.5rem 0 }
 .results li svg { grid-row: span 2; align-self: center; width: 2.3rem; height: 2.3rem }
+.results ul + p { margin-top: 0.5rem }
+.results footer { margin-top: 1rem }
+
+/* A glow along the bottom says that there's more, and is covered once the end is in view. */
+.results .details {
+  margin: 0 -0.5rem;
+  padding: 0 0.5rem;
+  overflow-y: auto;
+  background:
+    linear-gradient(#1d1410, #1d1410) bottom / 100% 0.75rem no-repeat local,
+    linear-gradient(transparent, #6b4527) bottom / 100% 0.6rem no-repeat;
+}
+
+/* In a short window the card closes up, so that there's little or nothing to scroll. */
+@media (height < 28rem) {
+  .results { width: 36rem; max-height: calc(100% - 1rem); padding: 0.6rem 1rem }
+  .results h2 { margin-bottom: 0.2rem; font-size: 1.4rem }
+  .results .details :is(p, li) { margin: 0; padding: 0.15rem 0 }
+  .results li { grid-template-columns: auto 3.6rem 1fr; align-items: center; gap: 0.6rem }
+  .results li svg { grid-row: auto; width: 1.5rem; height: 1.5rem }
+  .results footer { margin-top: 0.4rem }
+}
 
 @media (prefers-reduced-motion: no-preference) {
   .results .earned svg { animation: award 0.45s cubic-bezier(0.3, 1.7, 0.6, 1) backwards }

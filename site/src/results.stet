@@ -39,21 +39,23 @@ pub view Results() {
     <h2 id="verdict" tabindex="-1" autofocus>
       if game.attempt.is_practice { "Practice" } else { {verdict(game.stars)} }
     </h2>
-    if game.is_new_best { <p class="new-best">"New best"</p> }
-    <ul>
-      for star in Star.all {
-        is_earned = game.stars > 0 and game.score.earns(star, game.design.par)
-        <li class.earned={is_earned}>
-          <Icon name={icons.star}/>
-          <strong>{star.label}</strong>
-          <span class="sr-only">
-            if is_earned { "Earned." } else { "Not earned." }
-          </span>
-          <small>{explain(star, game.score, game.design.par)}</small>
-        </li>
-      }
-    </ul>
-    <p>{advice()}</p>
+    <div class="details">
+      if game.is_new_best { <p class="new-best">"New best"</p> }
+      <ul>
+        for star in Star.all {
+          is_earned = game.stars > 0 and game.score.earns(star, game.design.par)
+          <li class.earned={is_earned}>
+            <Icon name={icons.star}/>
+            <strong>{star.label}</strong>
+            <span class="sr-only">
+              if is_earned { "Earned." } else { "Not earned." }
+            </span>
+            <small>{explain(star, game.score, game.design.par)}</small>
+          </li>
+        }
+      </ul>
+      <p>{advice()}</p>
+    </div>
     <footer class="row">
       <Choice shown_at={@shown_at} on.choose={game.replay(game.attempt.recording, game.shown_rake)}>
         "Watch"
