@@ -109,6 +109,19 @@ test "they fit beside a best too, in the shortest windows that have the button u
   }
 }
 
+test "they fit on a short touch screen" {
+  set_time_limit(120s)
+  tab = open_game(device: :touch)
+  save_bests(tab)
+  expect tab.is_visible("1. First ash") and tab.is_visible("Watch best")
+  for (width, height) in [
+    (1366, 641), (900, 641), (1024, 650), (1133, 674), (480, 260), (568, 320), (844, 390),
+    (915, 412),
+  ] {
+    expect misfits(tab, width, height) == []
+  }
+}
+
 test "they fit on every hearth, in any window from 320 by 480 or 480 by 260 upward" {
   set_time_limit(120s)
   (least_width, least_height) = each((320, 480), (480, 260))
