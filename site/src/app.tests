@@ -1,6 +1,8 @@
 import random
 import test_tabs { BrowserTab, css, wait }
-import ./helpers { choose_level, draw_length, hold_space, open_game, places, save_bests, stays_lit }
+import ./helpers {
+  Device, choose_level, draw_length, hold_space, open_game, places, save_bests, stays_lit,
+}
 import ./levels { Level }
 
 with test_tabs
@@ -87,7 +89,7 @@ fn misfits(tab: BrowserTab, width: Int, height: Int) -> List<Text> {
 
 test "the tabs, the picture and the button all fit on the first screen" {
   set_time_limit(120s)
-  tab = open_game()
+  tab = open_game(device: each(Device.all))
   for (width, height) in [
     (320, 600), (390, 800), (844, 390), (820, 1180), (1024, 700), (1366, 680), (1920, 1080),
     (568, 320), (1366, 625), (1280, 585), (700, 560), (800, 801),
@@ -98,12 +100,14 @@ test "the tabs, the picture and the button all fit on the first screen" {
 
 test "they fit beside a best too, in the shortest windows that have the button under it" {
   set_time_limit(120s)
-  tab = open_game()
+  tab = open_game(device: each(Device.all))
   save_bests(tab)
   for level in Level.all {
     choose_level(tab, level.number())
     expect tab.is_visible("Watch best")
-    for (width, height) in [(900, 641), (1366, 641), (900, 673), (1280, 720), (900, 769)] {
+    for (width, height) in [
+      (900, 641), (1366, 641), (900, 673), (900, 705), (1280, 720), (900, 769),
+    ] {
       expect misfits(tab, width, height) == []
     }
   }
@@ -125,7 +129,8 @@ test "they fit on a short touch screen" {
 test "they fit on every hearth, in any window from 320 by 480 or 480 by 260 upward" {
   set_time_limit(120s)
   (least_width, least_height) = each((320, 480), (480, 260))
-  tab = open_game()
+  tab = open_game(device: each(Device.all))
+  save_bests(tab)
   var rng = random.new(1)
   for level in Level.all {
     choose_level(tab, level.number())
@@ -139,7 +144,7 @@ test "they fit on every hearth, in any window from 320 by 480 or 480 by 260 upwa
 
 test "on a phone, the score, Rake and Go back are on the first screen too" {
   set_time_limit(120s)
-  tab = open_game()
+  tab = open_game(device: each(Device.all))
   save_bests(tab)
   for level in Level.all {
     choose_level(tab, level.number())
@@ -154,7 +159,7 @@ test "on a phone, the score, Rake and Go back are on the first screen too" {
 
 test "the picture says that it's raked above the caption, and clear of Practice" {
   set_time_limit(120s)
-  tab = open_game()
+  tab = open_game(device: each(Device.all))
   for key in ["k", "k", "space"] { tab.press(key) }
   wait(8s)
   tab.press("b")
@@ -168,6 +173,22 @@ test "the picture says that it's raked above the caption, and clear of Practice"
     expect picture.y <= raked.y and raked.y + raked.height <= caption.y
     expect practice.x + practice.width < raked.x
     expect raked.x + raked.width <= picture.x + picture.width
+  }
+}
+
+test "a finger's controls don't shrink to make room in a short window" {
+  set_time_limit(120s)
+  tab = open_game(device: :touch)
+  save_bests(tab)
+  for (width, height) in [
+    (480, 260), (844, 390), (900, 641), (1133, 674), (375, 667), (1280, 800),
+  ] {
+    tab.resize(width, height)
+    for (controls, least) in [
+      (css("[role=tab], #heat"), 50.0), (css(".tools button"), 44.0), (css(".brief button"), 36.0),
+    ] {
+      expect tab.bounding_boxes(controls).all(box => box.height >= least and box.width >= 32.0)
+    }
   }
 }
 
