@@ -12,6 +12,8 @@ body { background: none }
 /* The stage is as large as the window's height allows, and the rest stands beside it. */
 main {
   --side: 21rem;
+  /* What the picture leaves of a short window's height, for the header and a margin. */
+  --bar: 3.4rem;
   --stage: max(44rem, (100dvh - 6.5rem) * 900 / 680);
   max-width: calc(var(--stage) + var(--side) + 4rem);
   margin: auto;
@@ -262,8 +264,9 @@ dialog h2 { outline: none; font-size: 1.7rem }
   }
 }
 
-/* The header closes up too, if that isn't enough. */
-@media (orientation: landscape) and (width >= 30rem) and ((height <= 42rem) or (width <= 56rem)) {
+/* The header closes up too, if that isn't enough, which is sooner on a touch screen. */
+@media (orientation: landscape) and (width >= 30rem)
+  and ((height <= 42rem) or (width <= 56rem) or ((pointer: coarse) and (height <= 44rem))) {
   main > header { padding: 0.3rem 0 }
   h1 { font-size: 1.3rem }
   hgroup p { display: none }
@@ -273,7 +276,10 @@ dialog h2 { outline: none; font-size: 1.7rem }
 /* In a short or narrow window that's wider than it's tall, such as a phone that's held sideways,
    the picture fits the height and stays put. The button comes first in the column beside it. */
 @media (orientation: landscape) and (width >= 30rem) and ((height <= 40rem) or (width <= 56rem)) {
-  .play { grid-template-columns: minmax(0, calc((100dvh - 3.4rem) * 900 / 680)) minmax(18rem, 1fr) }
+  .play {
+    grid-template-columns: minmax(0, calc((100dvh - var(--bar)) * 900 / 680)) minmax(18rem, 1fr);
+  }
+
   .stage { position: sticky; top: 0.5rem; order: -2 }
   .heat { order: -1 }
 }
@@ -288,11 +294,22 @@ dialog h2 { outline: none; font-size: 1.7rem }
   [role=tab] { flex-shrink: 1; min-width: 0 }
 
   .play {
-    grid-template: none / minmax(0, calc((100dvh - 3.4rem) * 900 / 680)) minmax(10rem, 1fr);
+    grid-template: none / minmax(0, calc((100dvh - var(--bar)) * 900 / 680)) minmax(10rem, 1fr);
     column-gap: 0.75rem;
   }
 
   .play > section { grid-column: span 2 }
   .stage { position: relative; top: 0; grid-row: auto }
   .heat { align-self: center }
+}
+
+/* The look makes tabs and buttons taller for a finger, and they keep that size. In a short window
+   the picture gives up the room, or the chart does if the button is under it. */
+@media (pointer: coarse) {
+  main { --bar: 4.1rem }
+
+  @media (width > 56rem) and (40rem < height <= 44rem) {
+    #chart { max-width: calc((100dvh - 30rem) * 340 / 190) }
+    .scoreboard .figures { padding: 0.1rem 0 }
+  }
 }

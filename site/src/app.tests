@@ -189,6 +189,8 @@ test "a finger's controls don't shrink to make room in a short window" {
     ] {
       expect tab.bounding_boxes(controls).all(box => box.height >= least and box.width >= 32.0)
     }
+
+    if height > 640 { expect tab.bounding_box("Rake").width >= 44.0 }
   }
 }
 
