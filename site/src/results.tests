@@ -266,6 +266,17 @@ test "several early presses at once leave the card up, in whatever order they en
   }
 }
 
+test "a tap that the card ignores doesn't leave its button for the next pulse on Space to press" {
+  set_time_limit(120s)
+  tab = open_hearth(1)
+  shrink(tab)
+  play_until(tab, 100ms)
+  tab.tap("Try again")
+  wait(1s)
+  tab.press("space")
+  expect obeyed(tab) is none
+}
+
 fn is_inside(inner: BoundingBox, outer: BoundingBox) -> Bool {
   outer.x <= inner.x
     and inner.x + inner.width <= outer.x + outer.width
