@@ -90,7 +90,8 @@ view Choice(shown_at: MonotonicTime, on.choose, children: view(), ...button) {
       if event.key is not " " | "Enter" { return }
       if event.repeat { event.prevent_default() } else { @began_in_time = is_ready() }
     }
-    on.click={if is_meant(event) { on.choose() }}
+    // A press that's ignored hands the focus back, or the next pulse on Space would land here.
+    on.click={if is_meant(event) { on.choose() } else { Window.focus("verdict") }}
   >
     children()
   </button>
