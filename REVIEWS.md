@@ -1,5 +1,8 @@
 # Reviews
 
+The three bugs below have since been fixed, and so have the raked guides and the card on a phone
+held sideways. The owner settled the other questions as built, and README.md gives them as limits.
+
 ## 2027-01-08, of 7e95ac5
 
 Two bugs, both on touch screens. Neither costs stars or a best. They were seen in the built page, in
