@@ -1,15 +1,15 @@
 import ./levels { Level }
 
-// Plays a round to its end, with the heat on between these ticks of each trip.
-fn sweep(design: Design, from: Int, to: Int, rake: Rake = :usual) -> Best {
+// The best that's set by heating from 1.0 to 2.5 seconds, and again every 7, until the round ends.
+fn played_best(design: Design, rake: Rake = :usual) -> Best {
   var attempt = Attempt(design.setup.raked(rake), :person)
-  while not attempt.round.is_finished() { attempt.tick(from <= attempt.round.ticks() % 1680 < to) }
-  Best.set_by(attempt, design.par) else panic("the sweep should earn a star")
+  while not attempt.round.is_finished() { attempt.tick(240 <= attempt.round.ticks() % 1680 < 600) }
+  Best.set_by(attempt, design.par) else panic("the round should earn a star")
 }
 
 test "a best gives way to more stars, then fewer swings, then fewer slips, and not to a tie" {
   design = Level.first_ash.design()
-  held = sweep(design, 240, 600)
+  held = played_best(design)
   expect (held.stars, held.swings, held.slips) == (3, 6, 5)
   for (stars, swings, slips, wins) in [
     (2, 1, 0, false), (3, 7, 0, false), (3, 6, 6, false), (3, 6, 5, false), (3, 6, 4, true),
@@ -23,7 +23,7 @@ test "a best gives way to more stars, then fewer swings, then fewer slips, and n
 }
 
 test "a best reads back on its own hearth, and on no other" {
-  best = sweep(Level.first_ash.design(), 240, 600)
+  best = played_best(Level.first_ash.design())
   saved = json.try_decode<Best>(json.encode(best))
   level = each(Level.all)
   expect checked(saved, level.design()) == if level == :first_ash { some(best) } else { none }
@@ -31,7 +31,7 @@ test "a best reads back on its own hearth, and on no other" {
 
 test "a raked best reads back, and competes with the rounds in every other position" {
   design = Level.heavy_gold.design()
-  (slow, quick) = (sweep(design, 240, 600, rake: :right), sweep(design, 240, 600))
+  (slow, quick) = (played_best(design, rake: :right), played_best(design))
   expect (slow.rake, slow.swings, quick.swings) == (:right, 7, 5)
   var saved = json.try_decode<Best>(json.encode(slow))
   expect checked(saved, design) == slow
@@ -44,12 +44,12 @@ test "a best that was saved before there was raking has its heaps in the usual p
   design = Level.heavy_gold.design()
   text = `{"stars":3,"swings":5,"slips":0,"recording":{"spans":`
     + `[{"from":240,"to":600},{"from":1920,"to":2280},{"from":3600,"to":3960}]}}`
-  expect checked(json.try_decode<Best>(text), design) == sweep(design, 240, 600)
+  expect checked(json.try_decode<Best>(text), design) == played_best(design)
 }
 
 test "a damaged best counts as none, and any round replaces it" {
   design = Level.first_ash.design()
-  best = sweep(design, 240, 600)
+  best = played_best(design)
   (sound, damaged) = each(
     (`"stars":3`, `"stars":4`),
     (`"stars":3`, `"stars":2`),

@@ -1,8 +1,8 @@
 import test_tabs { BrowserTab, becomes_true, css, wait }
 import ./helpers {
-  Presser, best_line, choose_level, has_card, hold_space, is_lit, lit_arcs, open_game, open_hearth,
-  open_twins, places, pressers, scene_color, score_line, shrink, stars_on_tabs, stays_lit, sweep,
-  unlit,
+  Presser, best_line, choose_level, has_card, hold_space, is_lit, land_last_speck, lit_arcs,
+  open_game, open_hearth, open_twins, places, pressers, scene_color, score_line, shrink,
+  stars_on_tabs, stays_lit, sweep, unlit,
 }
 
 with test_tabs
@@ -340,10 +340,7 @@ test "going back does nothing before the first press, after the last speck, or w
   shrink(tab)
   wait(3500ms)
   expect ignores_going_back(tab)
-  sweep(tab, 1)
-  wait(1s)
-  hold_space(tab, 1500ms)
-  expect becomes_true(5s, () => places(tab)[3] == 120)
+  land_last_speck(tab, trips: 2)
   expect ignores_going_back(tab) and not has_card(tab)
   wait(2s)
   for button in ["Watch", "Show me"] {

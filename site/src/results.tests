@@ -1,8 +1,9 @@
 import random
 import test_tabs { BoundingBox, BrowserTab, becomes_true, css, wait }
 import ./helpers {
-  Device, Presser, choose_level, draw_length, has_card, hold_space, open_game, open_hearth, places,
-  pressers, save_bests, score_line, shrink, stars_on_tabs, stays_lit, sweep,
+  Device, Presser, choose_level, draw_length, has_card, hold_space, land_last_speck, open_game,
+  open_hearth, places, play_pulses, pressers, save_bests, score_line, shrink, stars_on_tabs,
+  stays_lit, sweep,
 }
 
 with test_tabs
@@ -49,11 +50,7 @@ test "a messy round earns less, and leaves a better one standing" {
 // Clears the sixth hearth in five swings, each of which takes four seconds.
 fn sweep_two_stops(tab: BrowserTab) {
   for _ in 0..3 {
-    for (pause, press) in [(1400ms, 1s), (500ms, 300ms), (4100ms, 300ms)] {
-      wait(pause)
-      hold_space(tab, press)
-    }
-
+    play_pulses(tab, [(1400ms, 1s), (500ms, 300ms), (4100ms, 300ms)])
     wait(400ms)
   }
 }
@@ -95,14 +92,6 @@ test "everything in one dish is a fail, and a late pulse doesn't dismiss the car
   expect tab.texts(css(".results button")) == ["Watch", "Try again"]
   tab.click("Try again")
   expect places(tab) == [100, 0, 0, 0] and stars_on_tabs(tab).sum() == 0
-}
-
-// Clears the first hearth, and stops as the last speck lands.
-fn land_last_speck(tab: BrowserTab) {
-  sweep(tab, 2)
-  wait(1s)
-  hold_space(tab, 1500ms)
-  expect becomes_true(5s, () => places(tab)[3] == 120)
 }
 
 test "on a phone, one tap too many on the heat button doesn't dismiss the card" {
@@ -171,17 +160,11 @@ fn press_at(tab: BrowserTab, presser: Presser, label: Str, button: BoundingBox) 
   around = tab.bounding_box(target)
   x = button.x + button.width / 2.0 - around.x
   y = button.y + button.height / 2.0 - around.y
-  match presser {
-    :finger => tab.finger_down(target, x, y)
-    :mouse => {
-      tab.point_at(target, x, y)
-      tab.pointer_down()
-    }
-    :key(name) => {
-      tab.focus(if has_card(tab) { label } else { "Hold to heat" })
-      tab.key_down(name)
-    }
+  if presser is :key(_) {
+    tab.focus(if has_card(tab) { label } else { "Hold to heat" })
   }
+
+  presser.press(tab, target, x: x, y: y)
 }
 
 // A key that's held repeats, and another press may have moved the focus to this button meanwhile.
@@ -337,15 +320,7 @@ fn Ending.reach(self, tab: BrowserTab) {
       sweep(tab, 3)
     }
     :no_star => sweep(tab, 4)
-    :last => for (pause, press) in [
-      (1s, 400ms),
-      (4600ms, 400ms),
-      (1700ms, 1100ms),
-      (3900ms, 1100ms),
-    ] {
-      wait(pause)
-      hold_space(tab, press)
-    }
+    :last => play_pulses(tab, [(1s, 400ms), (4600ms, 400ms), (1700ms, 1100ms), (3900ms, 1100ms)])
   }
 
   expect becomes_true(5s, () => tab.has_text(css(".results"), @words))

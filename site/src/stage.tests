@@ -1,5 +1,5 @@
 import test_tabs { BrowserTab, TestColor, wait }
-import ./helpers { choose_level, hold_space, open_game, scene_color }
+import ./helpers { choose_level, hold_space, is_ash_gray, open_game, scene_color }
 import ./hearth { Kind }
 import ./levels { Level }
 
@@ -8,8 +8,7 @@ with test_tabs
 // Whether a pale gray flake shows anywhere along a short line through this point.
 fn shows_ash(tab: BrowserTab, x: F64, y: F64) -> Bool {
   for step in -8..=8 {
-    color = scene_color(tab, x + 4.0 * F64(step), y)
-    if color.a == 255 and 130 < color.b < color.g < color.r < color.b + 14 { return true }
+    if is_ash_gray(scene_color(tab, x + 4.0 * F64(step), y)) { return true }
   }
 
   false

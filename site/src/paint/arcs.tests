@@ -1,8 +1,7 @@
-import math { pi }
 import test_tabs { BrowserTab, TestColor, becomes_true, css, wait }
 import ../helpers {
-  choose_level, has_card, hold_space, lit_arcs, open_hearth, places, read_arcs, scene_color,
-  score_line, shrink, unlit,
+  Picture, choose_level, has_card, hold_space, lit_arcs, open_hearth, places, play_pulses,
+  read_arcs, scene_color, score_line, shrink, unlit,
 }
 
 with test_tabs
@@ -48,8 +47,10 @@ test "each arc has an arrowhead at the end that it leads to" {
 
 fn is_green(color: TestColor) -> Bool { color.r < 100 and color.g > 190 and color.b < 190 }
 
-// A press covers the middle of the guide, so this looks near its edge.
-fn guided_arcs(tab: BrowserTab) -> (Text, Text) { read_arcs(tab, 10.0, is_green) }
+// A press covers the middle of the guide, so the tests look near its edge.
+const guide_edge = 10.0
+
+fn guided_arcs(tab: BrowserTab) -> (Text, Text) { read_arcs(tab, guide_edge, is_green) }
 
 test "the guide follows the specks that are left, from Show me until another hearth is chosen" {
   set_time_limit(120s)
@@ -63,11 +64,7 @@ test "the guide follows the specks that are left, from Show me until another hea
   while places(tab)[3] < 70 {
     wait(3500ms)
     expect guided_arcs(tab) == (unlit, ".............##...#...#............") and trips < 6
-    for (pause, press) in [(1300ms, 200ms), (200ms, 100ms), (200ms, 100ms), (100ms, 100ms)] {
-      wait(pause)
-      hold_space(tab, press)
-    }
-
+    play_pulses(tab, [(1300ms, 200ms), (200ms, 100ms), (200ms, 100ms), (100ms, 100ms)])
     wait(1200ms)
     trips += 1
   }
@@ -92,25 +89,16 @@ test "the guide shows on both sides of a press that follows it" {
   expect [436.0, 446.0, 456.0].map(y => scene_color(tab, 0.0, y).r) == [53, 255, 53]
 }
 
-// Whether the guide is green where the arm will be in this tenth of a second, counted from the
-// round's start.
-fn is_guided(tab: BrowserTab, scale: F64, tenth: Int, tenths_per_swing: Int) -> Bool {
-  radius = if tenth / tenths_per_swing % 2 == 0 { 412.0 } else { 444.0 }
-  angle = -0.715 * (pi * (F64(tenth) + 0.5) / F64(tenths_per_swing)).cos()
-  (x, y) = (450.0 + radius * angle.sin(), 44.0 + radius * angle.cos())
-  is_green(tab.color_at(css("#scene"), x * scale, y * scale))
-}
-
 // Plays a round that has just begun by nothing but the picture, until its card comes up. The arm
 // hides the part of the guide that it's over, so this looks three tenths of a second ahead.
 fn follow_guide(tab: BrowserTab, swing_time: Duration) {
-  scale = tab.bounding_box(css("#scene")).width / 900.0
+  picture = Picture(tab)
   tenths_per_swing = swing_time.ms() / 100
   var plan = List.filled(4, false)
   for tenth in 1..12 * tenths_per_swing {
     wait(100ms)
     if tenth % 10 == 0 and has_card(tab) { return }
-    plan.push(is_guided(tab, scale, tenth + 3, tenths_per_swing))
+    plan.push(is_green(picture.arc_color(tenth + 3, tenths_per_swing, guide_edge)))
     if plan[tenth] and not plan[tenth - 1] { tab.key_down("space") }
     if plan[tenth - 1] and not plan[tenth] { tab.key_up("space") }
   }

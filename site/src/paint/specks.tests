@@ -1,5 +1,5 @@
 import test_tabs { TestColor }
-import ../helpers { Twins, open_twins, scene_color }
+import ../helpers { Twins, is_ash_gray, open_twins, scene_color }
 
 with test_tabs
 
@@ -7,9 +7,8 @@ type Look = gray | gold | red
 type Step = heat(Duration) | cool(Duration)
 
 fn look_of(color: TestColor) -> Look? {
-  if color.a < 255 { return none }
-  if 130 < color.b < color.g < color.r < color.b + 14 { return :gray }
-  if color.r < 225 or color.r < color.b + 30 { return none }
+  if is_ash_gray(color) { return :gray }
+  if color.a < 255 or color.r < 225 or color.r < color.b + 30 { return none }
   hue = 60 * (color.g - color.b) / (color.r - color.b)
   match hue {
     0..=4 => :red
