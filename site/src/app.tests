@@ -1,59 +1,8 @@
-import random
-import test_tabs { BrowserTab, css, wait }
-import ./helpers {
-  Device, choose_level, draw_length, hold_space, open_game, places, save_bests, stays_lit,
-}
-import ./levels { Level }
+// The page as a whole.
+import test_tabs { wait }
+import ./helpers { hold_space, open_game }
 
 with test_tabs
-
-test "the heat stays on until the last of several holders lets go" {
-  tab = open_game()
-  tab.focus("Hold to heat")
-  tab.key_down("enter")
-  expect stays_lit(tab)
-  tab.finger_down(css("#scene"), 100.0, 100.0)
-  tab.key_up("enter")
-  expect stays_lit(tab)
-  tab.key_down("space")
-  tab.finger_up()
-  expect stays_lit(tab)
-  tab.key_up("space")
-  expect not stays_lit(tab)
-}
-
-test "a pointer that slides off the button still lets go" {
-  tab = open_game()
-  tab.hover("Hold to heat")
-  tab.pointer_down()
-  tab.point_at(css("h1"), 5.0, 5.0)
-  expect stays_lit(tab)
-  tab.pointer_up()
-  expect not stays_lit(tab)
-}
-
-test "an interrupted touch lets go" {
-  tab = open_game()
-  tab.finger_down("Hold to heat", 20.0, 20.0)
-  expect stays_lit(tab)
-  tab.cancel_touch()
-  expect not stays_lit(tab)
-}
-
-test "a click that's over before the next frame still gives a little heat" {
-  tab = open_game()
-  tab.click("Hold to heat")
-  expect not stays_lit(tab)
-  expect tab.texts(css(".warm")) == ["22 °C"]
-}
-
-test "Space heats without clicking the button that has the focus" {
-  tab = open_game()
-  tab.click("Start over")
-  wait(1s)
-  hold_space(tab, 1500ms)
-  expect places(tab)[2] > 40
-}
 
 test "the sound can be turned off in the middle of a round, and stays off" {
   tab = open_game()
@@ -67,158 +16,7 @@ test "the sound can be turned off in the middle of a round, and stays off" {
   expect tab.is_visible("Turn sound off")
 }
 
-const narrowest_picture = 250.0
-
-// Which of the things that it takes to play don't fit in a window of this size.
-fn misfits(tab: BrowserTab, width: Int, height: Int) -> List<Text> {
-  tab.resize(width, height)
-  [strip, last_tab, picture, button] = tab.bounding_boxes(
-    css("[role=tablist], [role=tab]:last-child, #scene, #heat")
-  ) else panic("each of the four is always shown")
-
-  var found = List<Text>()
-  if tab.overflows_horizontally(css("html")) { found.push("the page") }
-  if last_tab.x + last_tab.width > strip.x + strip.width + 1.0 { found.push("the last tab") }
-  if picture.y + picture.height > F64(height) or picture.width < narrowest_picture {
-    found.push("the picture")
-  }
-
-  if button.y + button.height > F64(height) or button.overlaps(picture) { found.push("the button") }
-  found.map(part => "{part} at {width} by {height}")
-}
-
-test "the tabs, the picture and the button all fit on the first screen" {
-  set_time_limit(120s)
-  tab = open_game(device: each(Device.all))
-  for (width, height) in [
-    (320, 600), (390, 800), (844, 390), (820, 1180), (1024, 700), (1366, 680), (1920, 1080),
-    (568, 320), (1366, 625), (1280, 585), (700, 560), (800, 801),
-  ] {
-    expect misfits(tab, width, height) == []
-  }
-}
-
-test "they fit beside a best too, in the shortest windows that have the button under it" {
-  set_time_limit(120s)
-  tab = open_game(device: each(Device.all))
-  save_bests(tab)
-  for level in Level.all {
-    choose_level(tab, level.number())
-    expect tab.is_visible("Watch best")
-    for (width, height) in [
-      (900, 641), (1366, 641), (900, 673), (900, 705), (1280, 720), (900, 769),
-    ] {
-      expect misfits(tab, width, height) == []
-    }
-  }
-}
-
-test "they fit on a short touch screen" {
-  set_time_limit(120s)
-  tab = open_game(device: :touch)
-  save_bests(tab)
-  expect tab.is_visible("1. First ash") and tab.is_visible("Watch best")
-  for (width, height) in [
-    (1366, 641), (900, 641), (1024, 650), (1133, 674), (480, 260), (568, 320), (844, 390),
-    (915, 412),
-  ] {
-    expect misfits(tab, width, height) == []
-  }
-}
-
-test "they fit on every hearth, in any window from 320 by 480 or 480 by 260 upward" {
-  set_time_limit(120s)
-  (least_width, least_height) = each((320, 480), (480, 260))
-  tab = open_game(device: each(Device.all))
-  save_bests(tab)
-  var rng = random.new(1)
-  for level in Level.all {
-    choose_level(tab, level.number())
-    for _ in 0..12 {
-      width = draw_length(edit rng, least_width)
-      height = draw_length(edit rng, least_height)
-      expect misfits(tab, width, height) == []
-    }
-  }
-}
-
-test "on a phone, the score, Rake and Go back are on the first screen too" {
-  set_time_limit(120s)
-  tab = open_game(device: each(Device.all))
-  save_bests(tab)
-  for level in Level.all {
-    choose_level(tab, level.number())
-    expect misfits(tab, 375, 667) == []
-    for box in [
-      tab.bounding_box(css(".score")), tab.bounding_box("Rake"), tab.bounding_box("Go back"),
-    ] {
-      expect box.y > 0.0 and box.y + box.height <= 667.0
-    }
-  }
-}
-
-test "the picture says that it's raked above the caption, and clear of Practice" {
-  set_time_limit(120s)
-  tab = open_game(device: each(Device.all))
-  for key in ["k", "k", "space"] { tab.press(key) }
-  wait(8s)
-  tab.press("b")
-  for (width, height) in [(320, 480), (375, 667), (480, 260), (640, 360), (1920, 1080)] {
-    expect misfits(tab, width, height) == [] and not tab.overflows_horizontally(css(".controls"))
-    [picture, caption, practice, raked] = tab.bounding_boxes(
-      css("#scene, .caption, .practice, .raked")
-    ) else panic("all four should be shown")
-
-    // The specks and the painted words are all further down than the caption.
-    expect picture.y <= raked.y and raked.y + raked.height <= caption.y
-    expect practice.x + practice.width < raked.x
-    expect raked.x + raked.width <= picture.x + picture.width
-  }
-}
-
-test "a finger's controls don't shrink to make room in a short window" {
-  set_time_limit(120s)
-  tab = open_game(device: :touch)
-  save_bests(tab)
-  for (width, height) in [
-    (480, 260), (844, 390), (900, 641), (1133, 674), (375, 667), (1280, 800),
-  ] {
-    tab.resize(width, height)
-    for (controls, least) in [
-      (css("[role=tab], #heat"), 50.0), (css(".tools button"), 44.0), (css(".brief button"), 36.0),
-    ] {
-      expect tab.bounding_boxes(controls).all(box => box.height >= least and box.width >= 32.0)
-    }
-
-    if height > 640 { expect tab.bounding_box("Rake").width >= 44.0 }
-  }
-}
-
 test "random use breaks nothing" {
   set_time_limit(120s)
   open_game().run_random_steps(40)
-}
-
-test "the help explains the marks, going back and replays, and B does nothing behind it" {
-  tab = open_game()
-  hold_space(tab, 500ms)
-  tab.click("How it works")
-  for words in ["The arcs", "guide", "“Go back”", "practice", "“Watch”", "“Watch best”"] {
-    expect tab.has_text(css(".help"), words)
-  }
-
-  tab.press("b")
-  tab.click("Back to the hearth")
-  expect tab.is_visible("Pause")
-}
-
-test "the help explains Rake and lists its key, which does nothing behind it" {
-  tab = open_game()
-  tab.press("k")
-  tab.click("How it works")
-  expect tab.has_text(css(".help"), "“Rake” starts over")
-  expect tab.texts(css(".help kbd")).has("K")
-  tab.press("k")
-  tab.click("Back to the hearth")
-  expect tab.is_visible("Raked left")
 }

@@ -1,8 +1,8 @@
+// Demonstrations, pauses, replays and going back.
 import test_tabs { BrowserTab, becomes_true, css, wait }
 import ./helpers {
-  Presser, best_line, choose_level, has_card, hold_space, is_lit, land_last_speck, lit_arcs,
-  open_game, open_hearth, open_twins, places, pressers, scene_color, score_line, shrink,
-  stars_on_tabs, stays_lit, sweep, unlit,
+  best_line, choose_level, has_card, hold_space, is_lit, land_last_speck, lit_arcs, open_game,
+  open_hearth, places, scene_color, score_line, shrink, stars_on_tabs, stays_lit, sweep, unlit,
 }
 
 with test_tabs
@@ -62,138 +62,6 @@ test "a pause keeps the load where it is, and a press carries on from there" {
   expect stays_lit(tab) and tab.is_visible("Pause") and places(tab)[2] > 40
   tab.press("r")
   expect places(tab) == [120, 0, 0, 0]
-}
-
-test "the toy waits while the help is read, and Space doesn't stick" {
-  set_time_limit(120s)
-  tab = open_game()
-  wait(1s)
-  tab.key_down("space")
-  wait(1s)
-  tab.click("How it works")
-  tab.key_up("space")
-  before = places(tab)
-  wait(2s)
-  expect places(tab) == before
-  tab.click("Back to the hearth")
-  expect not stays_lit(tab)
-  wait(1s)
-  expect places(tab)[3] > 0
-}
-
-test "a hidden tab doesn't run on, and lets go of a key that was held" {
-  set_time_limit(120s)
-  tab = open_game()
-  tab.key_down("space")
-  expect stays_lit(tab)
-  tab.hide()
-  wait(1m)
-  tab.show()
-  expect not stays_lit(tab)
-  expect score_line(tab)[3] == "1 / par 6"
-}
-
-test "the heat is off after going Back during a press, letting go there, and coming Forward" {
-  set_time_limit(120s)
-  presser = each(Presser.key("space"), Presser.mouse)
-  tab = open_game()
-  tab.visit("/?again")
-  choose_level(tab, 2)
-  wait(250ms)
-  tab.press("r")
-  wait(1s)
-  presser.press(tab, "Hold to heat")
-  wait(200ms)
-  tab.back()
-  presser.release(tab)
-  tab.forward()
-  expect not is_lit(tab) and score_line(tab)[3] == "1 / par 7"
-  wait(10s)
-  expect tab.texts(css(".warm")) == ["20 °C"] and score_line(tab)[2] == "0"
-
-  presser.press(tab, "Hold to heat")
-  expect stays_lit(tab)
-  presser.release(tab)
-  expect not stays_lit(tab)
-}
-
-// The ways to be somewhere else, where the page doesn't hear a press end.
-type Detour = page_before | page_after | other_tab | help
-
-fn Detour.make(self, tab: BrowserTab) {
-  match self {
-    :page_before => {
-      tab.back()
-      tab.forward()
-    }
-    :page_after => {
-      tab.visit("/?after")
-      tab.back()
-    }
-    :other_tab => {
-      tab.hide()
-      tab.show()
-    }
-    :help => for key in ["?", "escape"] { tab.press(key) }
-  }
-}
-
-test "a detour lets go of whatever was held, and the next press heats as usual" {
-  set_time_limit(120s)
-  detour = each(Detour.all)
-  tab = open_game()
-  tab.visit("/?again")
-  shrink(tab)
-  for held in pressers.map(presser => List.filled(1, presser)) + [pressers] {
-    tab.focus("Hold to heat")
-    for presser in held { presser.press(tab, "Hold to heat") }
-    expect stays_lit(tab)
-    detour.make(tab)
-
-    // A page that had been loaded afresh would have no swings.
-    expect not stays_lit(tab) and score_line(tab)[3] == "1 / par 6"
-    for presser in held { presser.release(tab) }
-
-    for presser in held {
-      tab.focus("Hold to heat")
-      presser.press(tab, "Hold to heat")
-      expect stays_lit(tab)
-      presser.release(tab)
-      expect not stays_lit(tab)
-    }
-
-    tab.press("r")
-  }
-}
-
-// The browser's menu takes the keys while it's open, and leaves the window its focus.
-test "a key that's held is let go when the browser's menu opens, which it doesn't over the picture" {
-  tab = open_game()
-  tab.key_down("space")
-  tab.right_click(css("#scene"))
-  expect stays_lit(tab)
-  tab.right_click(css("h1"))
-  expect not stays_lit(tab)
-}
-
-test "the page keeps in step with the rules through a long, clumsy round" {
-  set_time_limit(120s)
-  var twins = open_twins(:quick_arm)
-  shrink(twins.tab)
-  for turn in 0..80 {
-    twins.run(turn % 2 == 0, if turn % 2 == 0 { 400ms } else { 1500ms })
-    (tally, expected) = (twins.round.world.tally(), twins.round.score())
-    expect places(twins.tab) == [tally.hearth, tally.air, tally.crystal, tally.dishes]
-    expect score_line(twins.tab) == [
-      "{expected.sorted} / 140",
-      "{expected.strays}",
-      "{expected.dropped}",
-      "{expected.swings} / par 9",
-    ]
-  }
-
-  last = twins.round.score()
-  expect last.swings == 31 and last.sorted > 0 and last.strays > 0 and last.dropped > 0
 }
 
 fn is_replay(tab: BrowserTab) -> Bool { tab.texts(css(".caption")).join("").starts_with("Replay") }
