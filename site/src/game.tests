@@ -19,6 +19,24 @@ test "a demonstration plays the hearth, and then hands it back untouched" {
   expect places(tab) == [120, 0, 0, 0] and tab.has_text(css(".caption"), "Press and hold")
 }
 
+test "a demonstration earns nothing" {
+  set_time_limit(120s)
+  tab = open_game()
+  tab.click("Show me")
+  wait(15s)
+  expect places(tab)[3] == 120 and tab.count(css(".results")) == 0
+  expect stars_on_tabs(tab).sum() == 0
+}
+
+test "the guide costs no stars" {
+  set_time_limit(120s)
+  tab = open_game()
+  tab.click("Show me")
+  tab.click("Start over")
+  sweep(tab, 3)
+  expect stars_on_tabs(tab)[0] == 3
+}
+
 test "a press takes over from a demonstration, on a fresh hearth" {
   set_time_limit(120s)
   tab = open_game()

@@ -1,12 +1,90 @@
 import test_tabs { BrowserTab, becomes_true, css, wait }
 import ./helpers {
-  Twins, best_line, choose_level, has_card, hold_space, is_lit, open_hearth, open_twins, places,
-  score_line, shrink, stars_on_tabs, sweep,
+  Twins, best_line, choose_level, has_card, hold_space, is_lit, open_game, open_hearth, open_twins,
+  places, play_pulses, score_line, shrink, stars_on_tabs, sweep,
 }
 import ./levels { Level }
 import ./routine { Routine }
 
 with test_tabs
+
+// Stars
+
+test "a messy round earns less, and leaves a better one standing" {
+  set_time_limit(120s)
+  tab = open_game()
+  tab.store(:local, "progress", `{"best":{"first_ash":3}}`)
+  wait(1s)
+  hold_space(tab, 300ms)
+  wait(5700ms)
+  sweep(tab, 3)
+  expect tab.texts(css(".results .earned strong")) == ["Sorted"]
+  expect tab.is_visible("The hearth is swept")
+  tab.press("escape")
+  wait(2s)
+  expect tab.count(css(".results")) == 0 and stars_on_tabs(tab)[0] == 3
+}
+
+// Clears the sixth hearth in five swings, each of which takes four seconds.
+fn sweep_two_stops(tab: BrowserTab) {
+  for _ in 0..3 {
+    play_pulses(tab, [(1400ms, 1s), (500ms, 300ms), (4100ms, 300ms)])
+    wait(400ms)
+  }
+}
+
+test "at par and one swing over, the card's stars are saved, and for that hearth alone" {
+  set_time_limit(120s)
+  (swings, stars, listed, heading) = each(
+    (9, 3, "Sorted Clean Swift", "A master ash puller"),
+    (10, 2, "Sorted Clean", "Neatly done"),
+  )
+
+  tab = open_game()
+  shrink(tab)
+  choose_level(tab, 6)
+
+  // An early tap starts the count, and the sweep begins after six swings.
+  wait(4s * (11 - swings) + 100ms)
+  hold_space(tab, 100ms)
+  wait(4s * (swings - 5) - 200ms)
+
+  // Meanwhile another tab earns stars, which this one doesn't hear of and mustn't overwrite.
+  tab.store(:local, "progress", `{"best":{"heavy_gold":2,"two_stops":1}}`, is_heard: false)
+  sweep_two_stops(tab)
+
+  expect tab.texts(css(".results small"))[2] == "{swings} swings. Par is 9."
+  expect tab.texts(css(".results .earned strong")).join(" ") == listed
+  expect tab.is_visible(heading)
+  tab.reload()
+  expect stars_on_tabs(tab) == [0, 2, 0, 0, 0, stars, 0]
+}
+
+test "the page opens at the first hearth if what was saved can't be read" {
+  tab = open_game()
+  tab.store(:local, "progress", "soot")
+  tab.reload()
+  expect tab.is_visible("1. First ash") and stars_on_tabs(tab).sum() == 0
+}
+
+// Stars are saved under the names of Level's cases, and check doesn't notice if one is renamed.
+test "a save from an earlier visit keeps its stars on every hearth" {
+  tab = open_game()
+  save = `{"best":{"first_ash":3,"heavy_gold":2,"two_heaps":1,"light_touch":3,`
+    + `"winnowing":1,"two_stops":3,"quick_arm":2}}`
+  tab.store(:local, "progress", save)
+  tab.reload()
+  expect stars_on_tabs(tab) == [3, 2, 1, 3, 1, 3, 2] and tab.is_visible("1. First ash")
+}
+
+test "a saved number of stars that no round could earn counts as none" {
+  tab = open_game()
+  tab.store(:local, "progress", `{"best":{"first_ash":-1,"heavy_gold":99,"two_heaps":2}}`)
+  tab.reload()
+  expect tab.is_visible("1. First ash") and stars_on_tabs(tab) == [0, 0, 2, 0, 0, 0, 0]
+}
+
+// Bests
 
 // These are rounds on the first hearth and the second, as they're saved.
 const four_swings = `{"stars":3,"swings":4,"slips":2,"recording":{"spans":`
