@@ -1,14 +1,10 @@
 // Going back has to be immediate, even after an hour's play on the hearth with the most specks and
 // the quickest arm.
 
+import { nextFrame, pageDrawn, press } from "../test/helpers.js";
+
 const frameMs = 125;
 const framesInAnHour = 3600_000 / frameMs;
-
-function press(key) {
-  for (const type of ["keydown", "keyup"]) {
-    document.querySelector("main").dispatchEvent(new KeyboardEvent(type, { key, bubbles: true }));
-  }
-}
 
 // Returns a function that runs the page's next frame at once, and paints nothing.
 async function takeOverFrames() {
@@ -20,7 +16,7 @@ async function takeOverFrames() {
   Object.defineProperty(pen, "fillStyle", { set() {} });
 
   const waiting = [];
-  const lastRealFrame = new Promise(requestAnimationFrame);
+  const lastRealFrame = nextFrame();
   window.requestAnimationFrame = callback => waiting.push(callback);
   let now = await lastRealFrame;
 
@@ -42,7 +38,7 @@ async function timed(work) {
 const swings = () => parseInt(document.querySelector(".score div:last-child dd").textContent);
 
 export default async function () {
-  while (!document.querySelector("#scene")) await new Promise(requestAnimationFrame);
+  await pageDrawn();
   const frame = await takeOverFrames();
   document.querySelector("[role=tab]:last-child").click();
   const playing = await timed(async () => {

@@ -1,7 +1,8 @@
 #!/usr/bin/env python3
 """Runs each .js file in this folder inside the built page, for what a page test can't reach.
 
-Each is a module whose default export throws if its check fails. An argument names another folder.
+Each but helpers.js is a module whose default export throws if its check fails. An argument names
+another folder.
 """
 import http.server
 import os
@@ -14,10 +15,11 @@ import tempfile
 import threading
 
 SITE = pathlib.Path(os.environ["SITE"])
+HELPERS = pathlib.Path(__file__).with_name("helpers.js")
 SECONDS_ALLOWED = 120
 RUNNER = """
 const report = text => fetch("/report", { method: "POST", body: text });
-import("/check.js").then(check => check.default()).then(() => report("passed"), report);
+import("/test/check.js").then(check => check.default()).then(() => report("passed"), report);
 """
 
 
@@ -26,7 +28,8 @@ def serve(check, reports):
     added = {
         "/": ("text/html", page),
         "/runner.js": ("text/javascript", RUNNER),
-        "/check.js": ("text/javascript", check.read_text()),
+        "/test/check.js": ("text/javascript", check.read_text()),
+        "/test/helpers.js": ("text/javascript", HELPERS.read_text()),
     }
 
     class Handler(http.server.SimpleHTTPRequestHandler):
@@ -92,7 +95,8 @@ def run(check):
 
 
 folder = pathlib.Path(sys.argv[1]) if len(sys.argv) > 1 else pathlib.Path(__file__).parent
-outcomes = {check.name: run(check) for check in sorted(folder.glob("*.js"))}
+checks = [file for file in sorted(folder.glob("*.js")) if file.name != HELPERS.name]
+outcomes = {check.name: run(check) for check in checks}
 for name, outcome in outcomes.items():
     print(f"{name}: {outcome}")
 sys.exit(0 if set(outcomes.values()) == {"passed"} else 1)

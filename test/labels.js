@@ -1,8 +1,6 @@
 // The dishes' labels have to be at least 11 pixels on the screen, however small the picture is.
 
-async function frames(count) {
-  for (let i = 0; i < count; i++) await new Promise(requestAnimationFrame);
-}
+import { frames, pageDrawn } from "./helpers.js";
 
 const sizes = new Map();
 const fillText = CanvasRenderingContext2D.prototype.fillText;
@@ -13,7 +11,7 @@ CanvasRenderingContext2D.prototype.fillText = function (text, ...position) {
 };
 
 export default async function () {
-  while (!document.querySelector("#scene")) await frames(1);
+  await pageDrawn();
   document.querySelector("[role=tab]:last-child").click();
   for (const width of [250, 320, 375, 600, 900]) {
     document.querySelector(".stage").style.width = `${width}px`;

@@ -1,28 +1,25 @@
 // A screen reader clicks a button with no press before it. The card has to take that, though not in
 // its first 0.7 seconds.
 
+import { nextFrame, pageDrawn, press, sendKey, sleep } from "./helpers.js";
+
 const card = () => document.querySelector(".results");
 const clickTryAgain = () => card().querySelectorAll("button")[1].click();
-const sleep = ms => new Promise(resolve => setTimeout(resolve, ms));
-
-function send(type, key) {
-  document.querySelector("main").dispatchEvent(new KeyboardEvent(type, { key, bubbles: true }));
-}
 
 // Time is counted as the page counts it, so that a slow machine plays the same round.
 async function sweepUntilCard() {
-  let last = await new Promise(requestAnimationFrame);
-  send("keydown", "r");
+  let last = await nextFrame();
+  press("r");
   for (let ms = 0; !card(); ) {
-    send(ms % 7000 >= 1000 && ms % 7000 < 2500 ? "keydown" : "keyup", " ");
-    const now = await new Promise(requestAnimationFrame);
+    sendKey(ms % 7000 >= 1000 && ms % 7000 < 2500 ? "keydown" : "keyup", " ");
+    const now = await nextFrame();
     ms += Math.min(now - last, 125);
     last = now;
   }
 }
 
 export default async function () {
-  while (!document.querySelector("#scene")) await new Promise(requestAnimationFrame);
+  await pageDrawn();
   await sweepUntilCard();
   clickTryAgain();
   await sleep(1000);

@@ -1,9 +1,7 @@
 // A browser wipes its canvases when the graphics driver restarts, and leaves the page to paint them
 // again.
 
-async function frames(count) {
-  for (let i = 0; i < count; i++) await new Promise(requestAnimationFrame);
-}
+import { frames, pageDrawn, press } from "./helpers.js";
 
 function wipe(canvas) {
   canvas.dispatchEvent(new Event("contextlost"));
@@ -18,9 +16,8 @@ function isBlank(canvas) {
 
 // While the toy is paused, every canvas has to come back exactly as it was, each time.
 export default async function () {
-  while (!document.querySelector("#scene")) await frames(1);
-  const pause = new KeyboardEvent("keydown", { key: "p", bubbles: true });
-  document.querySelector("main").dispatchEvent(pause);
+  await pageDrawn();
+  press("p");
   await frames(5);
   for (const [index, canvas] of document.querySelectorAll("canvas").entries()) {
     if (isBlank(canvas)) throw Error(`canvas ${index} was never painted`);
