@@ -11,9 +11,6 @@ pub table Kind | label: Str | lightest: Int | heaviest: Int | drag: F64 {
   glitter      | "Glitter"  | 52 * point    | 60 * point    | 1.2
 }
 
-// The level middle of the hearth reaches this far each way. The crystal can lift from all of it.
-pub const bed_radius = 105.0
-
 // Nothing gets past the fireplace's walls, which are this far each way.
 pub const wall_distance = 392.0
 

@@ -1,3 +1,7 @@
+// Until it's raked, no heap may lie further than this from the middle, so that the crystal can
+// reach it.
+pub const heap_limit = 105.0
+
 const dish = Dish { kind: :ash, x: -300.0, radius: 60.0 }
 
 fn catches(x: F64, from_y: F64, to_y: F64) -> Bool {

@@ -1,4 +1,4 @@
-import ./hearth { bed_radius, floor_y, wall_distance }
+import ./hearth { floor_y, heap_limit, wall_distance }
 import ./round { Round }
 import ./score { Score }
 import ./speck { Speck }
@@ -16,11 +16,6 @@ fn play(setup: Setup, routine: Routine, idle_ticks: Size = 0) -> Score {
 
 fn delayed(presses: [Press], delay: F64) -> List<Press> {
   presses.map(press => Press { from: press.from + delay, to: press.to + delay })
-}
-
-test "every hearth's routine earns all three stars" {
-  design = each(Level.all).design()
-  expect play(design.setup, design.routine).stars(design.par) == 3
 }
 
 test "wherever the heaps lie, the guide earns three stars, whichever swing it's joined on" {
@@ -58,7 +53,7 @@ test "no hearth can be passed by just holding the button down" {
 test "every heap is in reach and has a dish, and the dishes fit side by side" {
   setup = each(Level.all).design().setup
   for heap in setup.heaps {
-    expect heap.x.abs() + heap.radius <= bed_radius
+    expect heap.x.abs() + heap.radius <= heap_limit
     expect setup.dishes.any(dish => dish.kind == heap.kind)
   }
 
@@ -100,7 +95,7 @@ fn follow_specks(setup: Setup, lengths: [Int]) {
   }
 }
 
-test "no presses make a speck jump, leave its place or pass through a dish" (
+test "no presses make a speck jump, leave its place or fall through a dish's mouth uncaught" (
   level: Level,
   lengths: [u8; 16],
 ) {

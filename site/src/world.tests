@@ -1,4 +1,4 @@
-import ./hearth { bed_radius }
+import ./hearth { heap_limit }
 
 const mixed = Setup {
   heaps: [
@@ -61,7 +61,7 @@ test "after any presses, each speck comes to rest in a dish or within reach" (pr
   for i, length in presses { run(edit world, i % 2 == 1, 2 * Int(length)) }
   run(edit world, false, 3600)
   for speck in world.specks {
-    is_in_reach = speck.place is :hearth and speck.position.x.abs() <= bed_radius
+    is_in_reach = speck.place is :hearth and speck.position.x.abs() <= heap_limit
     expect is_in_reach or speck.place is :dish(_)
   }
 }
