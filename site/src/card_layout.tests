@@ -1,7 +1,7 @@
 // How the card fits its window.
 import random
-import test_tabs { BoundingBox, BrowserTab, becomes_true, css, wait }
-import ./helpers { Device, draw_length, open_hearth, play_pulses, shrink, sweep }
+import test_tabs { BoundingBox, BrowserTab, becomes_true, css }
+import ./helpers { Device, draw_length, open_hearth, play_pulses, shrink, sweep, sweep_as_practice }
 
 with test_tabs
 
@@ -58,12 +58,7 @@ table Ending | hearth: Int | words: Str {
 fn Ending.reach(self, tab: BrowserTab) {
   match self {
     :new_best => sweep(tab, 3)
-    :practice => {
-      sweep(tab, 1)
-      for key in ["b", "p"] { tab.press(key) }
-      wait(3500ms)
-      sweep(tab, 3)
-    }
+    :practice => sweep_as_practice(tab)
     :no_star => sweep(tab, 4)
     :last => play_pulses(tab, [(1s, 400ms), (4600ms, 400ms), (1700ms, 1100ms), (3900ms, 1100ms)])
   }

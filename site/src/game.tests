@@ -1,8 +1,9 @@
 // Demonstrations, pauses, replays and going back.
 import test_tabs { BrowserTab, becomes_true, css, wait }
 import ./helpers {
-  best_line, choose_level, has_card, hold_space, is_lit, land_last_speck, lit_arcs, open_game,
-  open_hearth, places, scene_color, score_line, shrink, stars_on_tabs, stays_lit, sweep, unlit,
+  best_line, caption, choose_level, has_card, hold_space, is_lit, land_last_speck, lit_arcs,
+  open_game, open_hearth, places, scene_color, score_line, shrink, stars_on_tabs, stays_lit, sweep,
+  unlit,
 }
 
 with test_tabs
@@ -58,6 +59,23 @@ test "a press carries on with a demonstration that was paused" {
   expect places(tab)[2] > 40 and tab.has_text(css(".caption"), "Demonstration")
 }
 
+test "a demonstration that's paused at its end hands back two seconds after it's resumed" {
+  set_time_limit(120s)
+  tab = open_hearth(1)
+  shrink(tab)
+  tab.click("Show me")
+  expect becomes_true(20s, () => places(tab)[3] == 120)
+  wait(1s)
+  tab.press("p")
+  wait(10s)
+  expect places(tab) == [0, 0, 0, 120] and caption(tab) == "Paused. Press to carry on."
+  tab.press("p")
+  wait(1800ms)
+  expect places(tab) == [0, 0, 0, 120] and caption(tab).starts_with("Demonstration")
+  wait(400ms)
+  expect places(tab) == [120, 0, 0, 0]
+}
+
 test "choosing another hearth ends a demonstration" {
   set_time_limit(120s)
   tab = open_game()
@@ -82,7 +100,7 @@ test "a pause keeps the load where it is, and a press carries on from there" {
   expect places(tab) == [120, 0, 0, 0]
 }
 
-fn is_replay(tab: BrowserTab) -> Bool { tab.texts(css(".caption")).join("").starts_with("Replay") }
+fn is_replay(tab: BrowserTab) -> Bool { caption(tab).starts_with("Replay") }
 
 test "a replay begins with the swing that had the first press, earns nothing and has no card" {
   set_time_limit(120s)

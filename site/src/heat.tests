@@ -1,8 +1,8 @@
 // Pressing for heat, and letting go.
-import test_tabs { BrowserTab, css, wait }
+import test_tabs { BrowserTab, becomes_true, css, wait }
 import ./helpers {
-  Presser, choose_level, hold_space, is_lit, open_game, places, pressers, score_line, shrink,
-  stays_lit,
+  Presser, caption, choose_level, has_card, hold_space, is_lit, land_last_speck, open_game,
+  open_hearth, places, pressers, score_line, shrink, stays_lit,
 }
 
 with test_tabs
@@ -136,4 +136,40 @@ test "a key that's held is let go when the browser's menu opens, which it doesn'
   expect stays_lit(tab)
   tab.right_click(css("h1"))
   expect not stays_lit(tab)
+}
+
+test "the card lets go of a key that's held, and that press leaves the replay as it was" {
+  set_time_limit(120s)
+  tab = open_hearth(1)
+  shrink(tab)
+  land_last_speck(tab)
+  wait(300ms)
+  tab.key_down("space")
+  expect becomes_true(1s, () => has_card(tab) or not is_lit(tab))
+  expect has_card(tab) and not is_lit(tab)
+  wait(1s)
+  tab.key_up("space")
+  tab.click("Watch")
+  wait(2s)
+  tab.press("p")
+  expect caption(tab) == "Replay paused. Press to carry on." and places(tab) == [66, 0, 54, 0]
+}
+
+test "a key that's held into a new round must be pressed again, and a right click doesn't heat" {
+  set_time_limit(120s)
+  tab = open_hearth(1)
+  tab.key_down("space")
+  tab.press("r")
+  tab.key_repeat("space")
+  wait(1s)
+  expect not is_lit(tab) and score_line(tab)[3] == "0 / par 6"
+  tab.key_up("space")
+  tab.key_down("space")
+  expect stays_lit(tab)
+
+  choose_level(tab, 2)
+  expect not stays_lit(tab) and score_line(tab)[3] == "0 / par 7"
+  tab.key_up("space")
+  tab.right_click("Hold to heat")
+  expect not stays_lit(tab) and score_line(tab)[3] == "0 / par 7"
 }

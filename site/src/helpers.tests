@@ -94,6 +94,14 @@ pub fn land_last_speck(tab: BrowserTab, trips: Int = 3) {
   expect becomes_true(5s, () => places(tab)[3] == 120)
 }
 
+// Clears the second hearth, after going back once.
+pub fn sweep_as_practice(tab: BrowserTab) {
+  sweep(tab, 1)
+  for key in ["b", "p"] { tab.press(key) }
+  wait(3500ms)
+  sweep(tab, 3)
+}
+
 pub type Presser = finger | mouse | key(Text)
 
 pub const pressers: List<Presser> = [:finger, :mouse, :key("space"), :key("enter")]
@@ -142,6 +150,8 @@ pub fn places(tab: BrowserTab) -> List<Int> {
 
 // The figures for sorted, wrong dish, dropped and swings.
 pub fn score_line(tab: BrowserTab) -> List<Text> { tab.texts(css(".score dd")) }
+
+pub fn caption(tab: BrowserTab) -> Text { tab.texts(css(".caption")).join("") }
 
 pub fn best_line(tab: BrowserTab) -> Text { tab.texts(css(".best strong")).join("") }
 

@@ -1,6 +1,6 @@
 import test_tabs { BrowserTab, TestColor, css, wait }
 import ./arm { beside_tip }
-import ./helpers { Twins, hold_space, open_game, open_twins, places, scene_color }
+import ./helpers { Twins, caption, hold_space, open_game, open_twins, places, scene_color }
 import ./vector { Vector }
 
 with test_tabs
@@ -111,5 +111,5 @@ test "cooling lifts a second load, and a short press drops it, as the caption sa
   expect load > 20 and tab.has_text(css(".caption"), "Cooling pulls too")
   hold_space(tab, 200ms)
   wait(1s)
-  expect places(tab)[3] == landed + load and tab.texts(css(".caption")).join("") == ""
+  expect places(tab)[3] == landed + load and caption(tab) == ""
 }

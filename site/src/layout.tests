@@ -132,3 +132,20 @@ test "a finger's controls don't shrink to make room in a short window" {
     if height > 640 { expect tab.bounding_box("Rake").width >= 44.0 }
   }
 }
+
+fn is_about(length: F64, pixels: Int) -> Bool { (length - F64(pixels)).abs() <= 1.0 }
+
+test "on a short touch screen, the picture, the chart and the header give up just so much room" {
+  set_time_limit(120s)
+  tab = open_game(device: :touch)
+  for (width, height, picture_width) in [(480, 260, 257), (844, 390, 429), (1366, 641, 711)] {
+    tab.resize(width, height)
+    expect is_about(tab.bounding_box(css("#scene")).width, picture_width)
+  }
+
+  expect is_about(tab.bounding_box(css("#chart")).width, 288)
+  for (height, picture_top) in [(704, 60), (705, 77)] {
+    tab.resize(1366, height)
+    expect is_about(tab.bounding_box(css("#scene")).y, picture_top)
+  }
+}

@@ -1,6 +1,9 @@
 // What the card says about a round.
-import test_tabs { css }
-import ./helpers { choose_level, open_game, places, score_line, stars_on_tabs, stays_lit, sweep }
+import test_tabs { css, wait }
+import ./helpers {
+  best_line, caption, choose_level, has_card, land_last_speck, open_game, open_hearth, places,
+  score_line, shrink, stars_on_tabs, stays_lit, sweep, sweep_as_practice,
+}
 
 with test_tabs
 
@@ -38,4 +41,44 @@ test "everything in one dish is a fail, and a late pulse doesn't dismiss the car
   expect tab.texts(css(".results button")) == ["Watch", "Try again"]
   tab.click("Try again")
   expect places(tab) == [100, 0, 0, 0] and stars_on_tabs(tab).sum() == 0
+}
+
+test "the card waits for the help to close, though the stars and the best are saved at once" {
+  set_time_limit(120s)
+  tab = open_hearth(1)
+  shrink(tab)
+  land_last_speck(tab)
+  expect caption(tab) == "Every speck is in a dish."
+  wait(300ms)
+  tab.click("How it works")
+  wait(5s)
+  expect not has_card(tab)
+  expect stars_on_tabs(tab)[0] == 3 and best_line(tab) == "Best: 6 swings, 5 slips"
+  tab.click("Back to the hearth")
+  expect tab.is_visible("A master ash puller") and tab.is_visible("New best")
+}
+
+test "starting over before the card comes up skips it, and keeps the stars and the best" {
+  set_time_limit(120s)
+  tab = open_hearth(1)
+  shrink(tab)
+  land_last_speck(tab)
+  wait(300ms)
+  tab.press("r")
+  wait(3s)
+  expect not has_card(tab) and places(tab) == [120, 0, 0, 0]
+  expect stars_on_tabs(tab)[0] == 3 and best_line(tab) == "Best: 6 swings, 5 slips"
+}
+
+test "a practice round's card has nothing left over from a new best before it" {
+  set_time_limit(120s)
+  tab = open_hearth(2)
+  shrink(tab)
+  sweep(tab, 3)
+  expect tab.is_visible("New best")
+  tab.click("Try again")
+  sweep_as_practice(tab)
+  expect tab.texts(css(".results h2")) == ["Practice"] and not tab.is_visible("New best")
+  expect tab.texts(css(".results button")) == ["Watch", "Try again"]
+  expect best_line(tab) == "Best: 5 swings, 0 slips"
 }

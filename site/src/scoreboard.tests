@@ -1,7 +1,11 @@
 import test_tabs { BrowserTab, css, wait }
-import ./helpers { choose_level, hold_space, open_game, places, score_line }
+import ./helpers {
+  choose_level, hold_space, open_game, open_hearth, places, play_pulses, score_line, shrink, sweep,
+}
 
 with test_tabs
+
+fn in_red(tab: BrowserTab) -> List<Text> { tab.texts(css(".over dt")) }
 
 test "a load is counted on the crystal, and then in its dish" {
   set_time_limit(120s)
@@ -30,7 +34,7 @@ test "glitter that's let go too soon is counted in the air, and then as dropped"
   wait(1s)
   expect places(tab) == [80, 0, 0, 0]
   expect score_line(tab) == ["0 / 80", "0", "{load}", "1 / par 7"]
-  expect tab.texts(css(".over dt")) == ["Dropped"]
+  expect in_red(tab) == ["Dropped"]
 }
 
 test "ash that's carried to the glitter's dish is counted as wrong" {
@@ -53,4 +57,23 @@ test "starting over puts everything back, and choosing the same hearth again doe
   expect places(tab)[2] > 40
   tab.click("Start over")
   expect places(tab) == [120, 0, 0, 0] and score_line(tab)[3] == "0 / par 6"
+}
+
+test "the swings turn red only once they're over par" {
+  set_time_limit(120s)
+  tab = open_hearth(1)
+  shrink(tab)
+  play_pulses(tab, [(1s, 300ms)])
+  wait(19600ms)
+  expect score_line(tab)[2..] == ["35", "6 / par 6"] and in_red(tab) == ["Dropped"]
+  wait(200ms)
+  expect score_line(tab)[3] == "7 / par 6" and in_red(tab) == ["Dropped", "Swings"]
+}
+
+test "too many in the wrong dish turn that figure red, and no other" {
+  set_time_limit(120s)
+  tab = open_hearth(3)
+  shrink(tab)
+  sweep(tab, 1)
+  expect score_line(tab)[1] == "49" and in_red(tab) == ["Wrong dish"]
 }

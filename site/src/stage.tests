@@ -1,5 +1,8 @@
 import test_tabs { BrowserTab, TestColor, wait }
-import ./helpers { choose_level, hold_space, is_ash_gray, open_game, scene_color }
+import ./helpers {
+  choose_level, hold_space, is_ash_gray, open_game, open_hearth, scene_color, score_line, shrink,
+  sweep,
+}
 import ./hearth { Kind }
 import ./levels { Level }
 
@@ -60,4 +63,20 @@ test "every dish is drawn with its mouth where it catches" {
       }
     }
   }
+}
+
+test "with reduced motion the coals' glow doesn't flicker, and the round is the same" {
+  set_time_limit(120s)
+  is_reduced = each(false, true)
+  tab = open_hearth(1, device: :touch)
+  shrink(tab)
+  tab.set_reduced_motion(is_reduced)
+  var glows = Set<Int>()
+  for _ in 0..3 {
+    sweep(tab, 1)
+    glows.add(Int(scene_color(tab, -310.0, 650.0).a))
+  }
+
+  expect (glows.size == 1) == is_reduced
+  expect score_line(tab) == ["120 / 120", "0", "5", "6 / par 6"]
 }
