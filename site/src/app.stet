@@ -1,9 +1,11 @@
 import icons { Icon }
 import widgets/tabs
-import ./keyboard { key_down, key_up }
+import ./clock  // Nothing calls the clock, whose task starts with the page.
+import ./dialogs
 import ./game
 import ./help { Help }
 import ./instruments { Instruments }
+import ./keyboard { key_down, key_up }
 import ./levels { Level }
 import ./results { Results }
 import ./saved
@@ -35,8 +37,8 @@ view Page() {
       <Scoreboard/>
       <HeatButton/>
     </tabs.Panel>
-    if game.shows_results { <Results/> }
-    if game.shows_help { <Help/> }
+    if dialogs.shows_results { <Results/> }
+    if dialogs.shows_help { <Help/> }
   </main>
 }
 
@@ -67,7 +69,7 @@ view Tools() {
     >
       <Icon name={if saved.is_muted { icons.volume_x } else { icons.volume_2 }}/>
     </button>
-    <button class="ghost icon" aria-label="How it works" on.click={game.open_help()}>
+    <button class="ghost icon" aria-label="How it works" on.click={dialogs.open_help()}>
       <Icon name={icons.circle_question_mark}/>
     </button>
   </div>

@@ -2,10 +2,10 @@
 import widgets/dialog
 import widgets/shortcuts
 import ./keyboard { commands }
-import ./game
+import ./dialogs
 
 pub view Help() {
-  <dialog.Dialog class="help" aria-labelledby="help-title" on.close={game.close_help()}>
+  <dialog.Dialog class="help" aria-labelledby="help-title" on.close={dialogs.close_help()}>
     <h2 id="help-title" tabindex="-1" autofocus>"How it works"</h2>
     <p>
       "Around 1700, Dutch traders found that a tourmaline from Ceylon drew ashes to itself when it "
@@ -49,7 +49,7 @@ pub view Help() {
     </ul>
     <shortcuts.Sheet commands={commands}/>
     <footer class="row">
-      <button class="primary" on.click={game.close_help()}>"Back to the hearth"</button>
+      <button class="primary" on.click={dialogs.close_help()}>"Back to the hearth"</button>
     </footer>
   </dialog.Dialog>
 }

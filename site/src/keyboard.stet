@@ -1,6 +1,8 @@
 // The keyboard.
 import widgets/shortcuts { Command, Listener }
+import ./dialogs
 import ./game
+import ./heat
 import ./sound
 
 pub type Action = start_over | rake | go_back | demonstrate | pause | mute | help
@@ -25,7 +27,7 @@ fn run(chosen: Action) {
     :demonstrate => game.demonstrate()
     :pause => game.toggle_pause()
     :mute => sound.toggle()
-    :help => game.open_help()
+    :help => dialogs.open_help()
   }
 }
 
@@ -42,6 +44,6 @@ pub fn key_down(event: KeyEvent) {
 }
 
 pub fn key_up(event: KeyEvent) {
-  if event.key == " " and not game.has_dialog { event.prevent_default() }
-  game.release(:key(event.key))
+  if event.key == " " and not dialogs.is_any_open { event.prevent_default() }
+  heat.release(:key(event.key))
 }

@@ -1,6 +1,7 @@
 // The card that ends a round.
 import icons { Icon }
 import widgets/dialog
+import ./dialogs
 import ./game
 import ./score { Score, Star, allowed_slips }
 
@@ -34,7 +35,7 @@ fn advice() -> Str {
 pub view Results() {
   var shown_at = Clock.monotonic()
 
-  <dialog.AlertDialog class="results" aria-labelledby="verdict" on.close={game.close_results()}>
+  <dialog.AlertDialog class="results" aria-labelledby="verdict" on.close={dialogs.close_results()}>
     // The focus starts here, so that one pulse too many on Space doesn't press a button.
     <h2 id="verdict" tabindex="-1" autofocus>
       if game.attempt.is_practice { "Practice" } else { {verdict(game.stars)} }

@@ -1,6 +1,7 @@
 // Plays the notes, and a hum that rises with the pull, so that the crystal can be played by ear.
 import browser
 import ./crystal { point }
+import ./dialogs
 import ./game
 import ./music { Note, fanfare, landing_notes }
 import ./saved
@@ -37,7 +38,7 @@ task follow_round {
   var heard = game.score
   loop {
     _ = await Window.next_frame()
-    if game.is_running and not game.has_dialog and not saved.is_muted {
+    if game.is_running and not dialogs.is_any_open and not saved.is_muted {
       sustain(hum, volume, context.current_time)
       for note in landing_notes(heard, game.score) { play(context, note) }
     }
@@ -47,7 +48,7 @@ task follow_round {
 }
 
 task announce_stars {
-  run while game.shows_results and not saved.is_muted
+  run while dialogs.shows_results and not saved.is_muted
 
   context = @audio else return
   for note in fanfare(game.stars) { play(context, note) }

@@ -2,6 +2,7 @@
 import browser
 import ./crystal { ticks_per_second }
 import ./game
+import ./heat
 import ./paint/arcs { Marks }
 import ./paint/fireplace { paint_fireplace }
 import ./paint/pen { fit_to_screen }
@@ -41,8 +42,8 @@ pub view HeatZone(children: view(), ...div) {
     on.pointerdown={if event.button == 0 { game.press(:pointer(event.id)) }}
     // Listening for moves keeps hold of a pointer that slides off before it's let go.
     on.pointermove={}
-    on.pointerup={game.release(:pointer(event.id))}
-    on.pointercancel={game.release(:pointer(event.id))}
+    on.pointerup={heat.release(:pointer(event.id))}
+    on.pointercancel={heat.release(:pointer(event.id))}
     on.contextmenu.prevent={}
   >
     children()
