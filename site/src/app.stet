@@ -48,7 +48,7 @@ view LevelTabs() {
     aria-label="Hearths"
     items={Level.all}
     selected={game.level}
-    on.select={if value != game.level { game.start(value) }}
+    on.select={if value != game.level { game.change_level(value) }}
   >
     view label(level) {
       stars = saved.earned.stars(level)
@@ -90,7 +90,7 @@ view Brief() {
       </div>
     }
     <div class="controls">
-      <button class="small" on.click={game.start(game.level)}>
+      <button class="small" on.click={game.start_over()}>
         <Icon name={icons.rotate_ccw}/>"Start over"
       </button>
       <button class="small" on.click={game.rake_heaps()}>

@@ -36,19 +36,19 @@ pub live guide: List<Press> = if @shows_guide {
   []
 }
 
-pub fn start(chosen: Level) {
-  if chosen != @level {
-    @shows_guide = false
-    @chosen_rake = :usual
-  }
-
+pub fn change_level(chosen: Level) {
   @level = chosen
-  begin(:person, @chosen_rake)
+  @shows_guide = false
+  @chosen_rake = :usual
+  start_over()
 }
+
+// Gives the player a fresh round, and leaves their hearth, heaps and guide as they are.
+pub fn start_over() { begin(:person, @chosen_rake) }
 
 pub fn rake_heaps() {
   @chosen_rake = @chosen_rake.next()
-  start(@level)
+  start_over()
 }
 
 pub fn demonstrate() {
@@ -59,10 +59,12 @@ pub fn demonstrate() {
 
 pub fn replay(recording: Recording, rake: Rake) { begin(:replay(recording), rake) }
 
+// Every round begins here, whoever plays it.
 fn begin(player: Player, rake: Rake) {
   @attempt = Attempt(@design.setup.raked(rake), player)
-  heat.release_all()
   @is_paused = false
+  @is_new_best = false
+  heat.release_all()
   dialogs.close_results()
 }
 
@@ -73,11 +75,11 @@ pub fn go_back() {
   @is_paused = true
 }
 
-task end_watching {
+task hand_back {
   run while @is_running and @is_watching and @score.is_finished()
 
   await sleep(2s)
-  start(@level)
+  start_over()
 }
 
 task end_round {
@@ -98,7 +100,7 @@ pub fn toggle_pause() { @is_paused = not @is_paused }
 // A player who takes over starts afresh, and gets no credit for what they were watching. A press
 // ends a pause, and if it's a demonstration or a replay that was paused, that carries on.
 pub fn press(holder: Holder) {
-  if @is_watching and not @is_paused { start(@level) }
+  if @is_watching and not @is_paused { start_over() }
   @is_paused = false
   heat.press(holder)
 }

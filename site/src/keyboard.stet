@@ -21,7 +21,7 @@ var listener = Listener()
 
 fn run(chosen: Action) {
   match chosen {
-    :start_over => game.start(game.level)
+    :start_over => game.start_over()
     :rake => game.rake_heaps()
     :go_back => game.go_back()
     :demonstrate => game.demonstrate()

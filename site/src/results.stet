@@ -61,9 +61,9 @@ pub view Results() {
       <Choice shown_at={@shown_at} on.choose={game.replay(game.attempt.recording, game.shown_rake)}>
         "Watch"
       </Choice>
-      <Choice shown_at={@shown_at} on.choose={game.start(game.level)}>"Try again"</Choice>
+      <Choice shown_at={@shown_at} on.choose={game.start_over()}>"Try again"</Choice>
       if game.stars > 0 and game.level.next() is some(next) {
-        <Choice class="primary" shown_at={@shown_at} on.choose={game.start(next)}>
+        <Choice class="primary" shown_at={@shown_at} on.choose={game.change_level(next)}>
           "Next hearth"
         </Choice>
       }
