@@ -2,17 +2,20 @@
 import json { Json }
 import ./levels { Level }
 
-pub data Progress { best: Map<Text, Int> = Map() }
-pub Progress is Json
+pub data Progress { most_stars: Map<Text, Int> = Map() }
+
+// The stars were saved as "best" before a hearth had a best round, and old saves still have to
+// open.
+pub Progress is Json { most_stars as "best" }
 
 pub type StarCount = Int where 0 <= it <= 3
 
 // The browser may hand back anything, so a number that no round could earn counts as none.
 pub fn Progress.stars(self, level: Level) -> StarCount {
   // A hearth has no stars but those that were saved for it.
-  claim result == 0 or @best.get(level.name) == result
+  claim result == 0 or @most_stars.get(level.name) == result
 
-  saved = @best.get(level.name) else return 0
+  saved = @most_stars.get(level.name) else return 0
   StarCount.of(saved) else 0
 }
 
@@ -25,7 +28,7 @@ pub fn Progress.record(edit self, level: Level, stars: StarCount) {
   // Nor does it give them one on a hearth that they didn't play.
   claim every other: Level { other == level or @stars(other) == (old self).stars(other) }
 
-  @best[level.name] = max(@stars(level), stars)
+  @most_stars[level.name] = max(@stars(level), stars)
 }
 
 // The page opens at the first hearth that's still to be passed.

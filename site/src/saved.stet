@@ -1,20 +1,22 @@
 // What the browser keeps between visits.
-import storage
+import storage { slot }
 import ./best { Best, keep_better }
-import ./levels { Level }
+import ./levels { Design, Level }
 import ./progress { Progress }
 
-live progress_slot = storage.slot("progress", Progress {})
-live muted_slot = storage.slot("muted", false)
+live progress_slot = slot("progress", Progress {})
+live muted_slot = slot("muted", false)
 
-// Each best has a slot to itself, so that one which can't be read takes nothing else with it.
-live first_ash_slot = storage.slot<Best?>("best/first_ash", none)
-live heavy_gold_slot = storage.slot<Best?>("best/heavy_gold", none)
-live two_heaps_slot = storage.slot<Best?>("best/two_heaps", none)
-live light_touch_slot = storage.slot<Best?>("best/light_touch", none)
-live winnowing_slot = storage.slot<Best?>("best/winnowing", none)
-live two_stops_slot = storage.slot<Best?>("best/two_stops", none)
-live quick_arm_slot = storage.slot<Best?>("best/quick_arm", none)
+// Each best has a slot to itself, so that one which can't be read takes nothing else with it. Stet
+// wants each slot on a line of its own, and one can't be kept in a list, returned or handed to a
+// closure. So the hearths are listed here, and again for reading and for writing.
+live first_ash_slot = slot<Best?>("best/first_ash", none)
+live heavy_gold_slot = slot<Best?>("best/heavy_gold", none)
+live two_heaps_slot = slot<Best?>("best/two_heaps", none)
+live light_touch_slot = slot<Best?>("best/light_touch", none)
+live winnowing_slot = slot<Best?>("best/winnowing", none)
+live two_stops_slot = slot<Best?>("best/two_stops", none)
+live quick_arm_slot = slot<Best?>("best/quick_arm", none)
 
 pub live earned = @progress_slot.value
 pub live is_muted = @muted_slot.value
@@ -39,12 +41,16 @@ pub fn best_of(level: Level) -> Best? {
 pub fn challenge(level: Level, challenger: Best) -> Bool {
   design = level.design()
   match level {
-    :first_ash => @first_ash_slot.change(it => keep_better(edit it, challenger, design))
-    :heavy_gold => @heavy_gold_slot.change(it => keep_better(edit it, challenger, design))
-    :two_heaps => @two_heaps_slot.change(it => keep_better(edit it, challenger, design))
-    :light_touch => @light_touch_slot.change(it => keep_better(edit it, challenger, design))
-    :winnowing => @winnowing_slot.change(it => keep_better(edit it, challenger, design))
-    :two_stops => @two_stops_slot.change(it => keep_better(edit it, challenger, design))
-    :quick_arm => @quick_arm_slot.change(it => keep_better(edit it, challenger, design))
+    :first_ash => offer(@first_ash_slot, challenger, design)
+    :heavy_gold => offer(@heavy_gold_slot, challenger, design)
+    :two_heaps => offer(@two_heaps_slot, challenger, design)
+    :light_touch => offer(@light_touch_slot, challenger, design)
+    :winnowing => offer(@winnowing_slot, challenger, design)
+    :two_stops => offer(@two_stops_slot, challenger, design)
+    :quick_arm => offer(@quick_arm_slot, challenger, design)
   }
+}
+
+fn offer(kept: slot<Best?>, challenger: Best, design: Design) -> Bool {
+  kept.change(it => keep_better(edit it, challenger, design))
 }

@@ -56,6 +56,7 @@ test "at par and one swing over, the card's stars are saved, and for that hearth
   expect tab.texts(css(".results small"))[2] == "{swings} swings. Par is 9."
   expect tab.texts(css(".results .earned strong")).join(" ") == listed
   expect tab.is_visible(heading)
+  expect tab.stored(:local, "progress") == `{"best":{"heavy_gold":2,"two_stops":` + "{stars}}}"
   tab.reload()
   expect stars_on_tabs(tab) == [0, 2, 0, 0, 0, stars, 0]
 }
