@@ -1,7 +1,8 @@
 // A round together with its past: who is playing it, when the heat was on, and how to get back.
 import ./recording { Recording, has_first_press }
 import ./round { Round }
-import ./routine { Press, Routine }
+import ./routine { Routine }
+import ./stretch { Stretch }
 import ./world { Setup }
 
 // Going back plays forward from the last checkpoint. More of them would take more memory, and
@@ -138,7 +139,7 @@ pub fn Attempt.go_back(edit self) {
   @is_practice = @round.swings > 0
 }
 
-pub fn Attempt.marks(self) -> List<Press> { @recording.marks(@round.world.arm) }
+pub fn Attempt.recent_heat(self) -> List<Stretch> { @recording.recent_heat(@round.world.arm) }
 
 pub fn Attempt.stars(self, par: Int) -> Int {
   claim if @is_practice or @player is :demonstration(_) | :replay(_) {

@@ -7,8 +7,8 @@ import ./heater { Holder }
 import ./levels { Level }
 import ./rake { Rake }
 import ./recording { Recording }
-import ./routine { Press }
 import ./saved
+import ./stretch { Stretch }
 
 pub var level = saved.earned.opening_level()
 pub var attempt = Attempt(@level.design().setup, :person)
@@ -30,7 +30,7 @@ pub live is_heating = @attempt.is_heating(heat.is_on())
 
 pub live best_round = checked(saved.best_of(@level), @design)
 
-pub live guide: List<Press> = if @shows_guide {
+pub live guide: List<Stretch> = if @shows_guide {
   @design.guide(@shown_rake).presses_for(@round.world)
 } else {
   []

@@ -1,7 +1,8 @@
 // The hearths, in the order that teaches the crystal's habits.
 import ./hearth { Dish }
 import ./rake { Rake }
-import ./routine { Press, Routine }
+import ./routine { Routine }
+import ./stretch { Stretch }
 import ./world { Heap, Setup }
 
 // Par is the most swings that count as swift. The routine is one way to earn every star. Where its
@@ -61,7 +62,7 @@ const first_ash = Design {
     dishes: [left_ash_dish, right_ash_dish],
   },
   par: 6,
-  routine: Routine { presses: [Press { from: 0.3, to: 0.7 }, Press { from: 1.8, to: 1.83 }] },
+  routine: Routine { presses: [Stretch { from: 0.3, to: 0.7 }, Stretch { from: 1.8, to: 1.83 }] },
 }
 
 const heavy_gold = Design {
@@ -72,7 +73,7 @@ const heavy_gold = Design {
     dishes: [right_glitter_dish],
   },
   par: 7,
-  routine: Routine { presses: [Press { from: 0.3, to: 0.8 }] },
+  routine: Routine { presses: [Stretch { from: 0.3, to: 0.8 }] },
 }
 
 const two_heaps = Design {
@@ -87,8 +88,8 @@ const two_heaps = Design {
   },
   par: 8,
   routine: Routine {
-    for_ash: [Press { from: 1.5, to: 1.7 }],
-    presses: [Press { from: 0.35, to: 0.8 }],
+    for_ash: [Stretch { from: 1.5, to: 1.7 }],
+    presses: [Stretch { from: 0.35, to: 0.8 }],
   },
 }
 
@@ -105,19 +106,19 @@ const light_touch = Design {
   par: 10,
   routine: Routine {
     for_ash: [
-      Press { from: 1.38, to: 1.44 },
-      Press { from: 1.52, to: 1.55 },
-      Press { from: 1.63, to: 1.67 },
+      Stretch { from: 1.38, to: 1.44 },
+      Stretch { from: 1.52, to: 1.55 },
+      Stretch { from: 1.63, to: 1.67 },
     ],
-    presses: [Press { from: 0.32, to: 0.75 }],
+    presses: [Stretch { from: 0.32, to: 0.75 }],
   },
   if_raked_left: Routine {
     for_ash: [
-      Press { from: 1.37, to: 1.42 },
-      Press { from: 1.52, to: 1.56 },
-      Press { from: 1.65, to: 1.68 },
+      Stretch { from: 1.37, to: 1.42 },
+      Stretch { from: 1.52, to: 1.56 },
+      Stretch { from: 1.65, to: 1.68 },
     ],
-    presses: [Press { from: 0.27, to: 0.74 }],
+    presses: [Stretch { from: 0.27, to: 0.74 }],
   },
 }
 
@@ -137,7 +138,7 @@ const winnowing = Design {
     draft: 300.0,
   },
   par: 9,
-  routine: Routine { presses: [Press { from: 1.14, to: 1.79 }] },
+  routine: Routine { presses: [Stretch { from: 1.14, to: 1.79 }] },
 }
 
 const two_stops = Design {
@@ -158,16 +159,16 @@ const two_stops = Design {
   par: 9,
   routine: Routine {
     presses: [
-      Press { from: 0.35, to: 0.6 },
-      Press { from: 0.72, to: 0.8 },
-      Press { from: 1.83, to: 1.89 },
+      Stretch { from: 0.35, to: 0.6 },
+      Stretch { from: 0.72, to: 0.8 },
+      Stretch { from: 1.83, to: 1.89 },
     ],
   },
   if_raked_left: Routine {
     presses: [
-      Press { from: 0.32, to: 0.59 },
-      Press { from: 0.72, to: 0.8 },
-      Press { from: 1.85, to: 1.88 },
+      Stretch { from: 0.32, to: 0.59 },
+      Stretch { from: 0.72, to: 0.8 },
+      Stretch { from: 1.85, to: 1.88 },
     ],
   },
 }
@@ -188,15 +189,15 @@ const quick_arm = Design {
   },
   par: 9,
   routine: Routine {
-    for_ash: [Press { from: 0.41, to: 0.57 }],
-    presses: [Press { from: 1.24, to: 1.69 }],
+    for_ash: [Stretch { from: 0.41, to: 0.57 }],
+    presses: [Stretch { from: 1.24, to: 1.69 }],
   },
   if_raked_left: Routine {
-    for_ash: [Press { from: 0.38, to: 0.65 }],
-    presses: [Press { from: 1.21, to: 1.7 }],
+    for_ash: [Stretch { from: 0.38, to: 0.65 }],
+    presses: [Stretch { from: 1.21, to: 1.7 }],
   },
   if_raked_right: Routine {
-    for_ash: [Press { from: 0.45, to: 0.59 }],
-    presses: [Press { from: 1.2, to: 1.69 }],
+    for_ash: [Stretch { from: 0.45, to: 0.59 }],
+    presses: [Stretch { from: 1.2, to: 1.69 }],
   },
 }

@@ -14,8 +14,8 @@ fn play(setup: Setup, routine: Routine, idle_ticks: Size = 0) -> Score {
   round.score()
 }
 
-fn delayed(presses: [Press], delay: F64) -> List<Press> {
-  presses.map(press => Press { from: press.from + delay, to: press.to + delay })
+fn delayed(presses: [Stretch], delay: F64) -> List<Stretch> {
+  presses.map(press => Stretch { from: press.from + delay, to: press.to + delay })
 }
 
 test "wherever the heaps lie, the guide earns three stars, whichever swing it's joined on" {
@@ -46,7 +46,7 @@ test "a routine still passes if it's played a little early or late, on the heaps
 
 test "no hearth can be passed by just holding the button down" {
   design = each(Level.all).design()
-  routine = Routine { presses: [Press { from: 0.0, to: 2.0 }] }
+  routine = Routine { presses: [Stretch { from: 0.0, to: 2.0 }] }
   expect play(design.setup.raked(each(Rake.all)), routine).stars(design.par) == 0
 }
 

@@ -1,7 +1,7 @@
 // When the heat was on in a round. That's all that it takes to play the round again.
 import json { Json }
 import ./arm { Arm }
-import ./routine { Press }
+import ./stretch { Stretch }
 
 // A run of ticks, counted from the start of the round. It leaves out `to`.
 pub data Span { from: Size, to: Size }
@@ -71,11 +71,11 @@ pub fn Recording.forget_from(edit self, tick: Size) {
 }
 
 // Where the heat was on during the trip, there and back, that has brought the arm to where it is.
-pub fn Recording.marks(self, arm: Arm) -> List<Press> {
+pub fn Recording.recent_heat(self, arm: Arm) -> List<Stretch> {
   since = arm.ticks - 2 * arm.swing_ticks
   @spans[@spans.partition_point(span => span.to <= since)..].map(span => {
     start = max(span.from, since)
     from = Arm { ..arm, ticks: start }.phase()
-    Press { from, to: from + F64(span.to - start) / F64(arm.swing_ticks) }
+    Stretch { from, to: from + F64(span.to - start) / F64(arm.swing_ticks) }
   })
 }

@@ -12,7 +12,7 @@ test "a point is marked if the heat was on when the arm last passed it" (heats: 
   var expected = [false; 8]
   for tick, is_on in heats { expected[tick % 8] = is_on }
 
-  marks = record(heats).marks(Arm { swing_ticks: 4, ticks: heats.size })
+  marks = record(heats).recent_heat(Arm { swing_ticks: 4, ticks: heats.size })
   for point in 0..8 {
     phase = F64(point) / 4.0
     expect marks.any(it => it.from <= phase < it.to or phase + 2.0 < it.to) == expected[point]

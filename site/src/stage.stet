@@ -30,7 +30,7 @@ fn animate(canvas: HTMLCanvasElement) {
     _ = await Window.next_frame()
     is_calm = Window.matches_media("(prefers-reduced-motion: reduce)")
     seconds = F64(game.round.world.arm.ticks) / F64(ticks_per_second)
-    marks = Marks { heat: game.attempt.marks(), guide: game.guide }
+    marks = Marks { heat: game.attempt.recent_heat(), guide: game.guide }
     paint_scene(pen, game.round.world, marks, game.is_heating, if is_calm { 0.0 } else { seconds })
   }
 }

@@ -2,7 +2,7 @@
 import browser
 import math { pi }
 import ../arm { angle_at, pivot, widest_angle }
-import ../routine { Press }
+import ../stretch { Stretch }
 import ./pen { Pen, fill_polygon, lines }
 
 // The heading is 1 to the right, and -1 to the left.
@@ -17,30 +17,30 @@ const heat_color = "#ff8b42"
 const guide_color = "#35c98e"
 
 // Where the heat was on, and where the guide says to press.
-pub data Marks { heat: List<Press>, guide: List<Press> }
+pub data Marks { heat: List<Stretch>, guide: List<Stretch> }
 
 pub fn paint_arcs(pen: Pen, marks: Marks) {
   pen.save()
   pen.translate(pivot.x, pivot.y)
   for way in Way.all {
-    paint_presses(pen, way, [Press { from: 0.0, to: 2.0 }], track_color, 12.0)
+    paint_stretches(pen, way, [Stretch { from: 0.0, to: 2.0 }], track_color, 12.0)
     paint_arrows(pen, way)
 
     // The guide is wider, so that it still shows on both sides of a press that follows it.
-    paint_presses(pen, way, marks.guide, guide_color, 26.0)
-    paint_presses(pen, way, marks.heat, heat_color, 12.0)
+    paint_stretches(pen, way, marks.guide, guide_color, 26.0)
+    paint_stretches(pen, way, marks.heat, heat_color, 12.0)
   }
 
   pen.restore()
 }
 
-// Paints the part of each press that goes this way. A press may run on into the next trip.
-fn paint_presses(pen: Pen, way: Way, presses: [Press], color: Str, width: F64) {
+// Paints the part of each stretch that goes this way.
+fn paint_stretches(pen: Pen, way: Way, stretches: [Stretch], color: Str, width: F64) {
   pen.stroke_style = color
   pen.line_width = width
-  for press in presses {
-    for start in [way.first_phase, way.first_phase + 2.0] {
-      (from, to) = (max(press.from, start), min(press.to, start + 1.0))
+  for stretch in stretches {
+    for part in stretch.in_each_trip() {
+      (from, to) = (max(part.from, way.first_phase), min(part.to, way.first_phase + 1.0))
       if from >= to { continue }
       (one_end, other_end) = (pi / 2.0 - angle_at(from), pi / 2.0 - angle_at(to))
       pen.begin_path()
