@@ -31,7 +31,7 @@ pub live is_heating = @attempt.is_heating(heat.is_on())
 pub live best_round = checked(saved.best_of(@level), @design)
 
 pub live guide: List<Stretch> = if @shows_guide {
-  @design.guide(@shown_rake).presses_for(@round.world)
+  @design.guide.routine(@shown_rake).presses_for(@round.world)
 } else {
   []
 }
@@ -54,7 +54,7 @@ pub fn rake_heaps() {
 pub fn demonstrate() {
   @shows_guide = true
   @chosen_rake = :usual
-  begin(:demonstration(@design.routine), @chosen_rake)
+  begin(:demonstration(@design.demonstration()), @chosen_rake)
 }
 
 pub fn replay(recording: Recording, rake: Rake) { begin(:replay(recording), rake) }

@@ -52,7 +52,7 @@ pub fn save_bests(tab: BrowserTab) {
     design = level.design()
     var attempt = Attempt(design.setup, :person)
     while not attempt.round.is_finished() {
-      attempt.tick(design.routine.is_pressing(attempt.round.world))
+      attempt.tick(design.demonstration().is_pressing(attempt.round.world))
     }
 
     tab.store(:local, "best/{level.name}", json.encode(Best.set_by(attempt, design.par)))

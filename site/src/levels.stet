@@ -1,30 +1,14 @@
 // The hearths, in the order that teaches the crystal's habits.
 import ./hearth { Dish }
-import ./rake { Rake }
-import ./routine { Routine }
+import ./routine { Guide, Routine }
 import ./stretch { Stretch }
 import ./world { Heap, Setup }
 
-// Par is the most swings that count as swift. The routine is one way to earn every star. Where its
-// timing would leave raked specks behind, that position has a routine of its own.
-pub data Design {
-  title: Text,
-  hint: Text,
-  setup: Setup,
-  par: Int,
-  routine: Routine,
-  if_raked_left: Routine? = none,
-  if_raked_right: Routine? = none,
-}
+// Par is the most swings that count as swift.
+pub data Design { title: Text, hint: Text, setup: Setup, par: Int, guide: Guide }
 
-// What the guide shows while the heaps lie here.
-pub fn Design.guide(self, rake: Rake) -> Routine {
-  match rake {
-    :usual => @routine
-    :left => @if_raked_left else @routine
-    :right => @if_raked_right else @routine
-  }
-}
+// "Show me" puts the heaps in their usual place, and follows the guide.
+pub fn Design.demonstration(self) -> Routine { @guide.routine(:usual) }
 
 pub type Level =
   | first_ash
@@ -62,7 +46,9 @@ const first_ash = Design {
     dishes: [left_ash_dish, right_ash_dish],
   },
   par: 6,
-  routine: Routine { presses: [Stretch { from: 0.3, to: 0.7 }, Stretch { from: 1.8, to: 1.83 }] },
+  guide: Guide {
+    usual: :steady([Stretch { from: 0.3, to: 0.7 }, Stretch { from: 1.8, to: 1.83 }]),
+  },
 }
 
 const heavy_gold = Design {
@@ -73,7 +59,7 @@ const heavy_gold = Design {
     dishes: [right_glitter_dish],
   },
   par: 7,
-  routine: Routine { presses: [Stretch { from: 0.3, to: 0.8 }] },
+  guide: Guide { usual: :steady([Stretch { from: 0.3, to: 0.8 }]) },
 }
 
 const two_heaps = Design {
@@ -87,9 +73,8 @@ const two_heaps = Design {
     dishes: [left_ash_dish, right_glitter_dish],
   },
   par: 8,
-  routine: Routine {
-    for_ash: [Stretch { from: 1.5, to: 1.7 }],
-    presses: [Stretch { from: 0.35, to: 0.8 }],
+  guide: Guide {
+    usual: :ash_then_rest([Stretch { from: 1.5, to: 1.7 }], [Stretch { from: 0.35, to: 0.8 }]),
   },
 }
 
@@ -104,21 +89,23 @@ const light_touch = Design {
     dishes: [left_ash_dish, right_glitter_dish],
   },
   par: 10,
-  routine: Routine {
-    for_ash: [
-      Stretch { from: 1.38, to: 1.44 },
-      Stretch { from: 1.52, to: 1.55 },
-      Stretch { from: 1.63, to: 1.67 },
-    ],
-    presses: [Stretch { from: 0.32, to: 0.75 }],
-  },
-  if_raked_left: Routine {
-    for_ash: [
-      Stretch { from: 1.37, to: 1.42 },
-      Stretch { from: 1.52, to: 1.56 },
-      Stretch { from: 1.65, to: 1.68 },
-    ],
-    presses: [Stretch { from: 0.27, to: 0.74 }],
+  guide: Guide {
+    usual: :ash_then_rest(
+      [
+        Stretch { from: 1.38, to: 1.44 },
+        Stretch { from: 1.52, to: 1.55 },
+        Stretch { from: 1.63, to: 1.67 },
+      ],
+      [Stretch { from: 0.32, to: 0.75 }],
+    ),
+    left: :ash_then_rest(
+      [
+        Stretch { from: 1.37, to: 1.42 },
+        Stretch { from: 1.52, to: 1.56 },
+        Stretch { from: 1.65, to: 1.68 },
+      ],
+      [Stretch { from: 0.27, to: 0.74 }],
+    ),
   },
 }
 
@@ -138,7 +125,7 @@ const winnowing = Design {
     draft: 300.0,
   },
   par: 9,
-  routine: Routine { presses: [Stretch { from: 1.14, to: 1.79 }] },
+  guide: Guide { usual: :steady([Stretch { from: 1.14, to: 1.79 }]) },
 }
 
 const two_stops = Design {
@@ -157,19 +144,17 @@ const two_stops = Design {
     swing_ticks: 960,
   },
   par: 9,
-  routine: Routine {
-    presses: [
+  guide: Guide {
+    usual: :steady([
       Stretch { from: 0.35, to: 0.6 },
       Stretch { from: 0.72, to: 0.8 },
       Stretch { from: 1.83, to: 1.89 },
-    ],
-  },
-  if_raked_left: Routine {
-    presses: [
+    ]),
+    left: :steady([
       Stretch { from: 0.32, to: 0.59 },
       Stretch { from: 0.72, to: 0.8 },
       Stretch { from: 1.85, to: 1.88 },
-    ],
+    ]),
   },
 }
 
@@ -188,16 +173,9 @@ const quick_arm = Design {
     swing_ticks: 600,
   },
   par: 9,
-  routine: Routine {
-    for_ash: [Stretch { from: 0.41, to: 0.57 }],
-    presses: [Stretch { from: 1.24, to: 1.69 }],
-  },
-  if_raked_left: Routine {
-    for_ash: [Stretch { from: 0.38, to: 0.65 }],
-    presses: [Stretch { from: 1.21, to: 1.7 }],
-  },
-  if_raked_right: Routine {
-    for_ash: [Stretch { from: 0.45, to: 0.59 }],
-    presses: [Stretch { from: 1.2, to: 1.69 }],
+  guide: Guide {
+    usual: :ash_then_rest([Stretch { from: 0.41, to: 0.57 }], [Stretch { from: 1.24, to: 1.69 }]),
+    left: :ash_then_rest([Stretch { from: 0.38, to: 0.65 }], [Stretch { from: 1.21, to: 1.7 }]),
+    right: :ash_then_rest([Stretch { from: 0.45, to: 0.59 }], [Stretch { from: 1.2, to: 1.69 }]),
   },
 }

@@ -1,4 +1,5 @@
 import ./hearth { floor_y, heap_limit, wall_distance }
+import ./rake { Rake }
 import ./round { Round }
 import ./score { Score }
 import ./speck { Speck }
@@ -21,24 +22,25 @@ fn delayed(presses: [Stretch], delay: F64) -> List<Stretch> {
 test "wherever the heaps lie, the guide earns three stars, whichever swing it's joined on" {
   (design, rake) = (each(Level.all).design(), each(Rake.all))
   idle_ticks = Size(each(0, 1) * design.setup.swing_ticks)
-  score = play(design.setup.raked(rake), design.guide(rake), idle_ticks: idle_ticks)
+  score = play(design.setup.raked(rake), design.guide.routine(rake), idle_ticks: idle_ticks)
   expect score.stars(design.par) == 3
 }
 
 test "raking changes the guide only where the demonstration's timing can't earn three stars" {
   (design, rake) = (each(Level.all).design(), each(Rake.all))
-  is_enough = play(design.setup.raked(rake), design.routine).stars(design.par) == 3
-  expect (design.guide(rake) == design.routine) == is_enough
+  is_enough = play(design.setup.raked(rake), design.demonstration()).stars(design.par) == 3
+  expect (design.guide.routine(rake) == design.demonstration()) == is_enough
 }
 
 // A fiftieth of a swing is about 70 milliseconds.
 test "a routine still passes if it's played a little early or late, on the heaps that it's for" {
   design = each(Level.all).design()
-  rake = each(Rake.all.filter(rake => rake == :usual or design.guide(rake) != design.routine))
-  (guide, delay) = (design.guide(rake), each(-0.02, 0.02))
-  routine = Routine {
-    presses: delayed(guide.presses, delay),
-    for_ash: delayed(guide.for_ash, delay),
+  guide = design.guide
+  rake = each(Rake.all.filter(rake => rake == :usual or guide.routine(rake) != guide.usual))
+  delay = each(-0.02, 0.02)
+  routine: Routine = match guide.routine(rake) {
+    :steady(presses) => :steady(delayed(presses, delay))
+    :ash_then_rest(ash, rest) => :ash_then_rest(delayed(ash, delay), delayed(rest, delay))
   }
 
   expect play(design.setup.raked(rake), routine).earns(:sorted, design.par)
@@ -46,7 +48,7 @@ test "a routine still passes if it's played a little early or late, on the heaps
 
 test "no hearth can be passed by just holding the button down" {
   design = each(Level.all).design()
-  routine = Routine { presses: [Stretch { from: 0.0, to: 2.0 }] }
+  routine = Routine.steady([Stretch { from: 0.0, to: 2.0 }])
   expect play(design.setup.raked(each(Rake.all)), routine).stars(design.par) == 0
 }
 

@@ -227,7 +227,7 @@ test "each hearth's best is saved under its own name, and no other's" {
   level = each(Level.all)
   var twins = open_twins(level)
   shrink(twins.tab)
-  copy_demonstration(edit twins, level.design().routine)
+  copy_demonstration(edit twins, level.design().demonstration())
   expect best_line(twins.tab).starts_with("Best: {twins.round.swings} swings")
   keys = twins.tab.stored_keys(:local).filter(key => key.starts_with("best/"))
   expect keys == ["best/{level.name}"]
