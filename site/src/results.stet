@@ -44,7 +44,7 @@ pub view Results() {
       if game.is_new_best { <p class="new-best">"New best"</p> }
       <ul>
         for star in Star.all {
-          is_earned = game.stars > 0 and game.score.earns(star, game.design.par)
+          is_earned = not game.attempt.is_practice and game.score.earns(star, game.design.par)
           <li class.earned={is_earned}>
             <Icon name={icons.star}/>
             <strong>{star.label}</strong>
@@ -71,25 +71,37 @@ pub view Results() {
   </dialog.AlertDialog>
 }
 
+// What a button has seen, since its last click, of a press beginning on it.
+type PressStart = unseen | too_early | in_time
+
 // The card comes up by itself, perhaps while the player is still heating. So its buttons take only
 // a press that began on them, once the player could have seen the card.
 view Choice(shown_at: MonotonicTime, on.choose, children: view(), ...button) {
-  var began_in_time: Bool? = none
+  var press_start = PressStart.unseen
 
   fn is_ready() -> Bool { Clock.monotonic() - shown_at >= reaction_time }
 
-  // A click may come with no press on this button. From a finger, that press began before the card
-  // came up. From a screen reader, whose click_count is 0, there was none.
+  fn begin_press() {
+    @press_start = if is_ready() { :in_time } else { :too_early }
+  }
+
   fn is_meant(click: PointerEvent) -> Bool {
-    @began_in_time.take() else (click.click_count == 0 and is_ready())
+    match replace(edit @press_start, :unseen) {
+      :in_time => true
+      :too_early => false
+
+      // From a finger, the press began before the card came up. From a screen reader, whose
+      // click_count is 0, there was none.
+      :unseen => click.click_count == 0 and is_ready()
+    }
   }
 
   <button
     ...
-    on.pointerdown={@began_in_time = is_ready()}
+    on.pointerdown={begin_press()}
     on.keydown={
       if event.key is not " " | "Enter" { return }
-      if event.repeat { event.prevent_default() } else { @began_in_time = is_ready() }
+      if event.repeat { event.prevent_default() } else { begin_press() }
     }
     // A press that's ignored hands the focus back, or the next pulse on Space would land here.
     on.click={if is_meant(event) { on.choose() } else { Window.focus("verdict") }}
