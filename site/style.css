@@ -1,46 +1,47 @@
 @import "stet/look";
 
+/* First come the parts of the page, as they are in any window. Every query about the window's
+   size is at the end, under "Layouts" and "Short windows". */
+
 @palette { color: #f08a3c; gray: warm }
 
 :root {
   --font-heading: "Iowan Old Style", "Palatino Linotype", Georgia, serif;
+  --gold: #ffcc40;
+  --unearned: #47382f;
   background: #130d0b;
 }
 
 body { background: none }
 
-/* The stage is as large as the window's height allows, and the rest stands beside it. */
+/* The page is no wider than it takes for the picture to fill the window's height. */
 main {
+  --picture-ratio: 900 / 680;
+  --chart-ratio: 340 / 190;
   --side: 21rem;
-  /* What the picture leaves of a short window's height, for the header and a margin. */
-  --bar: 3.4rem;
-  --stage: max(44rem, (100dvh - 6.5rem) * 900 / 680);
+  --stage: max(44rem, (100dvh - 6.5rem) * var(--picture-ratio));
   max-width: calc(var(--stage) + var(--side) + 4rem);
   margin: auto;
   padding: 0 1.25rem 1rem;
   background: none;
 }
 
-.play {
-  display: grid;
-  grid-template-columns: minmax(0, 1fr) var(--side);
-  grid-template-rows: 1fr auto auto auto;
-  gap: 0.9rem 1.5rem;
-  padding: 0;
-}
+.play { display: grid; gap: 0.9rem 1.5rem; padding: 0 }
+
+/* The header. This is its slim form, and a layout that has room makes it larger. */
 
 main > header {
   display: flex;
   align-items: center;
   gap: 0.5rem 1.5rem;
-  padding: 0.8rem 0;
+  padding: 0.3rem 0;
 }
 
 hgroup { margin-inline-end: auto }
 h1, h2 { color: #f6e3c5; font-family: var(--font-heading) }
-h1 { font-size: 1.9rem; line-height: 1.1 }
+h1 { font-size: 1.3rem; line-height: 1.1 }
 h2 { font-size: 1.4rem }
-hgroup p { margin: 0; font: italic 1rem var(--font-heading) }
+hgroup p { display: none; margin: 0; font: italic 1rem var(--font-heading) }
 
 [role=tablist] { gap: 0.3rem; margin: 0; border: 0; box-shadow: none }
 
@@ -48,8 +49,8 @@ hgroup p { margin: 0; font: italic 1rem var(--font-heading) }
   flex-direction: column;
   justify-content: center;
   gap: 0.15rem;
-  width: 3rem;
-  height: 3rem;
+  width: 2.6rem;
+  height: 2.4rem;
   margin: 0;
   padding: 0;
   border: 1px solid #3b2d26;
@@ -59,19 +60,29 @@ hgroup p { margin: 0; font: italic 1rem var(--font-heading) }
 
 [role=tab][aria-selected=true] { border-color: #f08a3c; background: #3a1f10; box-shadow: none }
 
+.stars { display: flex; gap: 1px }
+.stars svg { width: 0.65rem; height: 0.65rem; color: var(--unearned); fill: currentColor }
+.stars .earned { color: var(--gold) }
+
+.tools { display: flex }
+.tools svg { width: 1.3rem; height: 1.3rem }
+
+/* The brief */
+
 .brief p { margin: 0.3rem 0 0.7rem; color: #d5c7b8; font-size: 0.95rem }
 .controls, .best { max-width: 30rem }
 /* The widths suit the labels, and are fixed so that nothing moves when "Pause" becomes "Resume". */
 .controls { display: grid; grid-template-columns: 1.15fr 0.7fr 1fr 1.1fr 1fr; gap: 0.3rem }
 .controls button { flex-direction: column; gap: 0.1rem; height: auto; padding: 0.3rem 0 }
 .best { justify-content: space-between; margin-bottom: 0.4rem }
-.best strong, .results .new-best { color: #ffcc40; font-weight: 600 }
+.best strong { color: var(--gold); font-weight: 600 }
+
+/* The picture */
 
 .stage {
   position: relative;
-  grid-row: span 4;
   align-self: start;
-  aspect-ratio: 900 / 680;
+  aspect-ratio: var(--picture-ratio);
   overflow: hidden;
   border-radius: 10px;
 }
@@ -124,10 +135,12 @@ hgroup p { margin: 0; font: italic 1rem var(--font-heading) }
 .practice { left: 0.5rem }
 .raked { right: 0.5rem }
 
+/* The instruments and the score */
+
 #chart {
   display: block;
   width: 100%;
-  aspect-ratio: 340 / 190;
+  aspect-ratio: var(--chart-ratio);
 }
 
 .figures {
@@ -151,6 +164,8 @@ hgroup p { margin: 0; font: italic 1rem var(--font-heading) }
 .figures small { color: var(--muted-foreground); font-size: 0.78rem; font-weight: normal }
 .over dd { color: #ff7566 }
 
+/* The heat button */
+
 #heat {
   width: 100%;
   height: 4rem;
@@ -171,10 +186,7 @@ hgroup p { margin: 0; font: italic 1rem var(--font-heading) }
   translate: 0 3px;
 }
 
-.stars { display: flex; gap: 1px }
-.stars svg { width: 0.65rem; height: 0.65rem }
-.stars svg, .results li svg { color: #47382f; fill: currentColor }
-.stars .earned, .results .earned svg { color: #ffcc40 }
+/* The card and the help */
 
 dialog { border: 1px solid #6b4527; background: #1d1410 }
 dialog h2 { outline: none; font-size: 1.7rem }
@@ -188,6 +200,9 @@ dialog h2 { outline: none; font-size: 1.7rem }
 .results p:empty { display: none }
 .results li { display: grid; grid-template-columns: auto 1fr; column-gap: 1rem; padding: 0.5rem 0 }
 .results li svg { grid-row: span 2; align-self: center; width: 2.3rem; height: 2.3rem }
+.results svg { color: var(--unearned); fill: currentColor }
+.results .earned svg { color: var(--gold) }
+.results .new-best { color: var(--gold); font-weight: 600 }
 .results ul + p { margin-top: 0.5rem }
 .results footer { margin-top: 1rem }
 
@@ -201,16 +216,6 @@ dialog h2 { outline: none; font-size: 1.7rem }
     linear-gradient(transparent, #6b4527) bottom / 100% 0.6rem no-repeat;
 }
 
-/* In a short window the card closes up, so that there's little or nothing to scroll. */
-@media (height < 28rem) {
-  .results { width: 36rem; max-height: calc(100% - 1rem); padding: 0.6rem 1rem }
-  .results h2 { margin-bottom: 0.2rem; font-size: 1.4rem }
-  .results .details :is(p, li) { margin: 0; padding: 0.15rem 0 }
-  .results li { grid-template-columns: auto 3.6rem 1fr; align-items: center; gap: 0.6rem }
-  .results li svg { grid-row: auto; width: 1.5rem; height: 1.5rem }
-  .results footer { margin-top: 0.4rem }
-}
-
 @media (prefers-reduced-motion: no-preference) {
   .results .earned svg { animation: award 0.45s cubic-bezier(0.3, 1.7, 0.6, 1) backwards }
   .results li:nth-child(2) svg { animation-delay: 0.18s }
@@ -221,32 +226,40 @@ dialog h2 { outline: none; font-size: 1.7rem }
   from { scale: 0; rotate: -90deg }
 }
 
-.tools { display: flex }
-.tools svg { width: 1.3rem; height: 1.3rem }
-
 .help { width: 35rem }
 .help ul { padding-inline-start: 1.1rem }
 .help li { margin: 0.5rem 0 }
 
-/* On a short laptop screen, the side column closes up so that the button still shows. */
-@media (max-height: 48rem) {
-  .play { row-gap: 0.4rem }
-  .brief p { margin-bottom: 0.4rem; font-size: 0.875rem }
-  .controls svg { display: none }
-  .scoreboard .figures { padding: 0.25rem 0 }
-  #heat { height: 3.2rem }
+/* Layouts. Every window has exactly one of these four. A rem here is usually 16 pixels.
+
+   Width            Portrait   Landscape
+   under 30rem      upright    upright
+   under 40rem      upright    small sideways
+   up to 56rem      upright    sideways
+   over 56rem       desk       sideways up to a height of 40rem, and desk above that */
+
+/* In both sideways layouts, the picture is as tall as the header and a margin allow. The look makes
+   the tabs taller for a finger, and the picture gives up that room. */
+.play {
+  --header-room: 3.4rem;
+  --sideways-picture: calc((100dvh - var(--header-room)) * var(--picture-ratio));
 }
 
-/* On an upright phone or tablet there's one column, with the button just under the picture. The
-   score comes next, which also keeps "Start over" away from a pulsing thumb. */
-@media (max-width: 56rem) and (orientation: portrait), (width < 30rem) {
-  main { padding: 0 0.75rem 1rem }
-  main > header { flex-wrap: wrap; column-gap: 0 }
+@media (pointer: coarse) {
+  .play { --header-room: 4.1rem }
+}
+
+/* Upright. There's one column, with the button just under the picture. The score comes next, which
+   also keeps "Start over" away from a pulsing thumb. */
+@media (width < 30rem) or ((orientation: portrait) and (width <= 56rem)) {
+  main { padding-inline: 0.75rem }
+  main > header { flex-wrap: wrap; column-gap: 0; padding: 0.8rem 0 }
   hgroup { flex: 1 }
   h1 { font-size: 1.6rem }
-  hgroup p { font-size: 0.82rem }
+  hgroup p { display: block; font-size: 0.82rem }
   [role=tablist] { order: 1; width: 100% }
   [role=tab] { flex: 1; width: auto; min-width: 0; height: 2.75rem }
+
   .play { grid-template: none / minmax(0, 1fr) }
   .heat { order: -2 }
   .score, .controls { order: -1 }
@@ -257,34 +270,13 @@ dialog h2 { outline: none; font-size: 1.7rem }
 
   .stage {
     order: -3;
-    grid-row: auto;
     justify-self: center;
-    width: min(100% + 1.5rem, max(20rem, (100dvh - 13.5rem) * 900 / 680));
+    width: min(100% + 1.5rem, max(20rem, (100dvh - 13.5rem) * var(--picture-ratio)));
     border-radius: 0;
   }
 }
 
-/* The header closes up too, if that isn't enough, which is sooner on a touch screen. */
-@media (orientation: landscape) and (width >= 30rem)
-  and ((height <= 42rem) or (width <= 56rem) or ((pointer: coarse) and (height <= 44rem))) {
-  main > header { padding: 0.3rem 0 }
-  h1 { font-size: 1.3rem }
-  hgroup p { display: none }
-  [role=tab] { width: 2.6rem; height: 2.4rem }
-}
-
-/* In a short or narrow window that's wider than it's tall, such as a phone that's held sideways,
-   the picture fits the height and stays put. The button comes first in the column beside it. */
-@media (orientation: landscape) and (width >= 30rem) and ((height <= 40rem) or (width <= 56rem)) {
-  .play {
-    grid-template-columns: minmax(0, calc((100dvh - var(--bar)) * 900 / 680)) minmax(18rem, 1fr);
-  }
-
-  .stage { position: sticky; top: 0.5rem; order: -2 }
-  .heat { order: -1 }
-}
-
-/* On the smallest of those, only the button stands beside the picture, and the rest is below. */
+/* Small sideways. Only the button stands beside the picture, and the rest is below. */
 @media (orientation: landscape) and (30rem <= width < 40rem) {
   main { padding-inline: 0.75rem }
   main > header { column-gap: 0.3rem }
@@ -294,22 +286,63 @@ dialog h2 { outline: none; font-size: 1.7rem }
   [role=tab] { flex-shrink: 1; min-width: 0 }
 
   .play {
-    grid-template: none / minmax(0, calc((100dvh - var(--bar)) * 900 / 680)) minmax(10rem, 1fr);
+    grid-template: none / minmax(0, var(--sideways-picture)) minmax(10rem, 1fr);
     column-gap: 0.75rem;
   }
 
   .play > section { grid-column: span 2 }
-  .stage { position: relative; top: 0; grid-row: auto }
-  .heat { align-self: center }
+  .stage { order: -2 }
+  .heat { order: -1; align-self: center }
 }
 
-/* The look makes tabs and buttons taller for a finger, and they keep that size. In a short window
-   the picture gives up the room, or the chart does if the button is under it. */
-@media (pointer: coarse) {
-  main { --bar: 4.1rem }
+/* Sideways. The picture stays put, while the column beside it scrolls. The button comes first. */
+@media (orientation: landscape) and (width >= 40rem) and ((width <= 56rem) or (height <= 40rem)) {
+  .play {
+    grid-template: 1fr auto auto auto / minmax(0, var(--sideways-picture)) minmax(18rem, 1fr);
+  }
 
-  @media (width > 56rem) and (40rem < height <= 44rem) {
-    #chart { max-width: calc((100dvh - 30rem) * 340 / 190) }
+  .stage { position: sticky; top: 0.5rem; order: -2; grid-row: span 4 }
+  .heat { order: -1 }
+}
+
+/* Desk. The rest stands beside the picture, with the button last. */
+@media (width > 56rem) and (height > 40rem) {
+  .play { grid-template: 1fr auto auto auto / minmax(0, 1fr) var(--side) }
+  .stage { grid-row: span 4 }
+
+  /* The header has its full size if there's room, and a finger's taller controls need more. */
+  @media (height > 44rem) or ((height > 42rem) and (not (pointer: coarse))) {
+    main > header { padding: 0.8rem 0 }
+    h1 { font-size: 1.9rem }
+    hgroup p { display: block }
+    [role=tab] { width: 3rem; height: 3rem }
+  }
+}
+
+/* Short windows. These add to the layout, and change nothing that it sets. */
+
+/* Everything beside the picture or under it closes up, so that the button still shows. */
+@media (height <= 48rem) {
+  .play { row-gap: 0.4rem }
+  .brief p { margin-bottom: 0.4rem; font-size: 0.875rem }
+  .controls svg { display: none }
+  .scoreboard .figures { padding: 0.25rem 0 }
+  #heat { height: 3.2rem }
+
+  /* A finger's controls keep their size, so in the shortest desk layouts the chart and the score
+     give up more room. */
+  @media (pointer: coarse) and (width > 56rem) and (40rem < height <= 44rem) {
+    #chart { max-width: calc((100dvh - 30rem) * var(--chart-ratio)) }
     .scoreboard .figures { padding: 0.1rem 0 }
   }
+}
+
+/* The card closes up, so that there's little or nothing to scroll. */
+@media (height < 28rem) {
+  .results { width: 36rem; max-height: calc(100% - 1rem); padding: 0.6rem 1rem }
+  .results h2 { margin-bottom: 0.2rem; font-size: 1.4rem }
+  .results .details :is(p, li) { margin: 0; padding: 0.15rem 0 }
+  .results li { grid-template-columns: auto 3.6rem 1fr; align-items: center; gap: 0.6rem }
+  .results li svg { grid-row: auto; width: 1.5rem; height: 1.5rem }
+  .results footer { margin-top: 0.4rem }
 }
